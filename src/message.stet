@@ -1,0 +1,133 @@
+// The protocol's messages, and how each is read and written. README.md gives the format.
+import ./frame { FrameError }
+
+pub const max_number = 999_999_999_999_999_999
+
+// A message's place in its sender's count.
+pub type Number = Int where 1 <= it <= max_number
+
+pub type Kind =
+  | logon
+  | reset  // a logon that proposes a reset, or agrees to one
+  | logout
+  | heartbeat
+  | request(first: Number, last: Number?)  // With no `last`, it asks for everything since.
+  | gap_filler(last: Number)               // stands in for its own number, and all up to `last`
+  | declaration(reference: Text)
+  | acknowledgement(reference: Text)
+  | other
+
+// `contents` is the fields from TYPE on, exactly as they were written. `kind` is what they mean.
+pub data Message { number: Number, is_duplicate: Bool, kind: Kind, contents: Text }
+
+// Why a message can't be read.
+pub type Damage =
+  | frame(FrameError)
+  | not_utf8
+  | not_fields
+  | bad_field(tag: Text)
+  | backward_range
+  | misnumbered_reset
+
+pub fn Damage.describe(self) -> Text {
+  match self {
+    :frame(error) => error.describe()
+    :not_utf8 => "it isn't UTF-8"
+    :not_fields => "it isn't a series of TAG=VALUE| fields"
+    :bad_field(tag) => "its {tag} field is missing, misplaced, repeated or invalid"
+    :backward_range => "its range ends before it begins"
+    :misnumbered_reset => "a reset has to be number 1"
+  }
+}
+
+// An unknown type may carry business, so it doesn't count as housekeeping.
+pub fn Kind.is_housekeeping(self) -> Bool {
+  match self {
+    :logon | :reset | :logout | :heartbeat | :request(_, _) | :gap_filler(_) => true
+    :declaration(_) | :acknowledgement(_) | :other => false
+  }
+}
+
+// The highest number that this message accounts for.
+pub fn Message.last_number(self) -> Number {
+  if @kind is :gap_filler(last) { last } else { @number }
+}
+
+pub fn Message.encode(self) -> Text {
+  mark = if @is_duplicate { "DUP=Y|" } else { "" }
+  frame.wrap("SEQ={@number}|{mark}{@contents}")
+}
+
+pub fn decode(framed: [u8]) -> Message {
+  bytes = frame.unwrap(framed) catch error { fail Damage.frame(error) }
+  body = bytes.utf8() else fail Damage.not_utf8
+  (numbering, some(rest)) = body.cut('|') else fail Damage.not_fields
+  number = to_number("SEQ", numbering.strip_prefix("SEQ="))
+  contents = rest.trim_prefix("DUP=Y|")
+  kind = read_kind(number, split_fields(contents))
+  Message { number, is_duplicate: rest.starts_with("DUP=Y|"), kind, contents }
+}
+
+type Field { tag: Str, value: Str }
+
+fn split_fields(contents: Str) -> List<Field> {
+  joined = contents.strip_suffix("|") else fail Damage.not_fields
+  var fields = List<Field>()
+  for field in joined.split('|') {
+    (tag, some(value)) = field.cut('=') else fail Damage.not_fields
+    if tag.is_empty() { fail Damage.not_fields }
+    if tag is "LEN" | "SEQ" | "DUP" | "SUM" { fail Damage.bad_field(tag) }
+    fields.push(Field { tag, value })
+  }
+
+  fields
+}
+
+// Other tags may repeat, as a declaration's items do, but not one that the protocol reads.
+fn value_of(fields: [Field], tag: Str) -> Str? {
+  from fields
+
+  if fields.count(field => field.tag == tag) > 1 { fail Damage.bad_field(tag) }
+  (try fields.first_where(field => field.tag == tag)).value
+}
+
+fn required(fields: [Field], tag: Str) -> Str {
+  from fields
+
+  value = value_of(fields, tag) else fail Damage.bad_field(tag)
+  if value.is_empty() { fail Damage.bad_field(tag) }
+  value
+}
+
+fn to_number(tag: Str, digits: Str?) -> Number {
+  number = digits?.parse_digits(10) else fail Damage.bad_field(tag)
+  Number.of(number) else fail Damage.bad_field(tag)
+}
+
+fn range_end(first: Number, digits: Str) -> Number {
+  last = to_number("TO", digits)
+  if last < first { fail Damage.backward_range }
+  last
+}
+
+fn read_kind(number: Number, fields: [Field]) -> Kind {
+  if fields.first()?.tag != "TYPE" { fail Damage.bad_field("TYPE") }
+  match required(fields, "TYPE") {
+    "LOGON" => {
+      reset = value_of(fields, "RESET") else return :logon
+      if reset != "Y" { fail Damage.bad_field("RESET") }
+      if number != 1 { fail Damage.misnumbered_reset }
+      :reset
+    }
+    "LOGOUT" => :logout
+    "HEARTBEAT" => :heartbeat
+    "RESEND" => {
+      first = to_number("FROM", value_of(fields, "FROM"))
+      :request(first, value_of(fields, "TO").map(digits => range_end(first, digits)))
+    }
+    "GAPFILL" => :gap_filler(range_end(number, required(fields, "TO")))
+    "DECLARATION" => :declaration(required(fields, "REF"))
+    "ACK" => :acknowledgement(required(fields, "REF"))
+    else => :other
+  }
+}
