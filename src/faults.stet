@@ -1,7 +1,13 @@
 // What can be wrong with a line of the journal.
-import ./message { Damage }
+import ./message { Damage, Number }
 
-pub type Problem = unmarked | damaged(Damage)
+pub type Problem =
+  | unmarked
+  | damaged(Damage)
+  | old_number(Number)
+  | unagreed_reset
+  | changed(Number)
+  | skips_business(Int)
 
 pub data Fault { line: Int, problem: Problem }
 
@@ -9,5 +15,9 @@ pub fn Problem.describe(self) -> Text {
   match self {
     :unmarked => "damaged line: it doesn't begin with > or <"
     :damaged(damage) => "damaged message: {damage.describe()}"
+    :old_number(number) => "old number {number} has no duplicate mark, and no reset was agreed"
+    :unagreed_reset => "old number 1 proposes a reset that wasn't agreed"
+    :changed(number) => "the duplicate of number {number} differs from the original"
+    :skips_business(number) => "the gap filler skips number {number}, which isn't housekeeping"
   }
 }

@@ -8,7 +8,16 @@ fn with_journal(text: Text, scene: fn()) {
 
 test "an intact journal has no faults" with scenarios {
   with_journal(journal_of("> 1 LOGON, < 1 LOGON"), () => {
-    expect run_command("journal") == CommandResult { stdout: "Faults: none\n" }
+    expect run_command("journal") == CommandResult {
+      stdout: """
+        Counters:
+          warehouse has reached 1
+          gateway has reached 1
+
+        Faults: none
+
+        """,
+    }
   })
 }
 

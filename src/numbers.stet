@@ -51,4 +51,8 @@ pub fn NumberSet.remove(edit self, span: Span) {
   }
 }
 
+pub fn NumberSet.remove_all(edit self, other: NumberSet) {
+  for span in other.spans() { @remove(span) }
+}
+
 fn NumberSet.insert(edit self, span: Span) { _ = @by_last.put(span.last, span) }

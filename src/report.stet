@@ -1,11 +1,20 @@
 // The report that the duty clerk reads.
 import printf
+import ./numbers { Span }
 import ./resolve { Resolution }
 
 pub fn render(resolution: Resolution) -> Text {
   faults = resolution.faults.map(fault => "line {fault.line}: {fault.problem.describe()}")
-  section("Faults", faults)
+  [section("Counters", counters(resolution)), section("Faults", faults)].join("\n")
 }
+
+fn counters(resolution: Resolution) -> List<Text> {
+  var gateway = "gateway has reached {resolution.received}"
+  if not resolution.gaps.is_empty() { gateway += ", without {listed(resolution.gaps)}" }
+  ["warehouse has reached {resolution.sent}", gateway]
+}
+
+fn listed(spans: [Span]) -> Text { spans.map(span => span.describe()).join(", ") }
 
 // The lines may quote the journal, which mustn't be able to control the terminal.
 fn section(title: Str, lines: [Text]) -> Text {

@@ -1,0 +1,58 @@
+// One side's numbering, from 1 until the next agreed reset.
+import sorted { SortedMap }
+import ./faults { Problem }
+import ./message { Message, Number, max_number }
+import ./numbers { NumberSet, Span }
+
+pub type Highest = Int where 0 <= it <= max_number
+
+pub type Counter {
+  pub readonly highest: Highest = 0,
+  // The first message that was believed under each number. A gap filler isn't one.
+  pub readonly originals: Map<Number, Message> = Map(),
+  // The numbers that anything but housekeeping has used, even if it wasn't believed.
+  business: SortedMap<Int, ()> = SortedMap.new(),
+  // The numbers that an original or a gap filler has accounted for.
+  accounted: NumberSet = NumberSet.new(),
+}
+
+pub type Verdict = new | repeat | refused(Problem)
+
+pub fn Counter.new() -> Counter { Counter {} }
+
+fn Counter.judge(self, message: Message) -> Verdict {
+  if not message.is_duplicate and message.number <= @highest {
+    return :refused(
+      if message.kind is :reset { :unagreed_reset } else { :old_number(message.number) }
+    )
+  }
+
+  if message.kind is :gap_filler(_) { return :new }
+  original = @originals.get(message.number) else return :new
+  if original.contents == message.contents { :repeat } else { :refused(:changed(message.number)) }
+}
+
+pub fn Counter.count(edit self, message: Message) -> Verdict {
+  verdict = @judge(message)
+  if not message.kind.is_housekeeping() { _ = @business.put(message.number, ()) }
+  if verdict is :new {
+    @highest = max(@highest, message.last_number())
+    @accounted.add(Span { first: message.number, last: message.last_number() })
+    if message.kind is not :gap_filler(_) { @originals[message.number] = message }
+  }
+
+  verdict
+}
+
+// The lowest number in the span that a gap filler mustn't skip.
+pub fn Counter.first_business_in(self, span: Span) -> Int? {
+  (try @business.iter().at_least(span.first).at_most(span.last).first()).key
+}
+
+// The numbers below the highest that nothing has accounted for.
+pub fn Counter.gaps(self) -> NumberSet {
+  var gaps = NumberSet.new()
+  if numbers.between(1, @highest) is some(all) { gaps.add(all) }
+  gaps.remove_all(@accounted)
+  gaps
+}
