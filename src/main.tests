@@ -10,7 +10,7 @@ test "an intact journal has no faults" with scenarios {
   with_journal(journal_of("> 1 LOGON, < 1 LOGON"), () => {
     expect run_command("journal") == CommandResult {
       stdout: """
-        Counters:
+        Counters in series 1:
           warehouse has reached 1
           gateway has reached 1
 

@@ -5,7 +5,10 @@ import ./resolve { Resolution }
 
 pub fn render(resolution: Resolution) -> Text {
   faults = resolution.faults.map(fault => "line {fault.line}: {fault.problem.describe()}")
-  [section("Counters", counters(resolution)), section("Faults", faults)].join("\n")
+  [
+    section("Counters in series {resolution.series}", counters(resolution)),
+    section("Faults", faults),
+  ].join("\n")
 }
 
 fn counters(resolution: Resolution) -> List<Text> {

@@ -47,3 +47,15 @@ test "a gap filler in the journal may skip only housekeeping" {
   expect faults_in("{start}, > 1 dup GAPFILL TO=2") == []
   expect faults_in("{start}, > 1 dup GAPFILL TO=3") == [(4, :skips_business(3))]
 }
+
+test "an agreed reset restarts both counters" {
+  result = resolved("> 8 LOGON, < 9 LOGON, > 1 LOGON RESET=Y, < 1 LOGON RESET=Y, > 2 HEARTBEAT")
+  expect (result.series, result.sent, result.received) == (2, 2, 1)
+  expect result.gaps == [] and result.faults == []
+}
+
+test "a reset that isn't agreed restarts nothing" {
+  result = resolved("> 8 LOGON, < 9 LOGON, > 1 LOGON RESET=Y, < 10 LOGON, > 2 HEARTBEAT")
+  expect (result.series, result.sent, result.received) == (1, 8, 10)
+  expect result.faults.map(fault => fault.problem) == [:unagreed_reset, :old_number(2)]
+}
