@@ -37,11 +37,21 @@ pub fn Counter.count(edit self, message: Message) -> Verdict {
   if not message.kind.is_housekeeping() { _ = @business.put(message.number, ()) }
   if verdict is :new {
     @highest = max(@highest, message.last_number())
-    @accounted.add(Span { first: message.number, last: message.last_number() })
+    @accounted.add(numbers.covered_by(message))
     if message.kind is not :gap_filler(_) { @originals[message.number] = message }
   }
 
   verdict
+}
+
+pub fn Counter.resendable(self, number: Number) -> read Message? {
+  original = try @originals.get(number)
+  if original.kind.is_housekeeping() { none } else { original }
+}
+
+// A number with no original may have been a declaration, so it can't be skipped.
+pub fn Counter.may_skip(self, number: Number) -> Bool {
+  @originals.has(number) and not @business.has(number)
 }
 
 // The lowest number in the span that a gap filler mustn't skip.

@@ -8,6 +8,7 @@ pub type Problem =
   | unagreed_reset
   | changed(Number)
   | skips_business(Int)
+  | never_sent(highest: Int)
 
 pub data Fault { line: Int, problem: Problem }
 
@@ -19,5 +20,6 @@ pub fn Problem.describe(self) -> Text {
     :unagreed_reset => "old number 1 proposes a reset that wasn't agreed"
     :changed(number) => "the duplicate of number {number} differs from the original"
     :skips_business(number) => "the gap filler skips number {number}, which isn't housekeeping"
+    :never_sent(highest) => "the request goes past {highest}, the last number recorded as sent"
   }
 }

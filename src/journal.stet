@@ -34,3 +34,6 @@ fn parse_entry(line: Int, text: [u8]) -> Entry {
 
   Entry { line, sender: :warehouse, reading: :unmarked }
 }
+
+// The line that records a message from the warehouse.
+pub fn sent_line(sent: Message) -> Text { "{Side.warehouse.mark} {sent.encode()}" }

@@ -14,6 +14,10 @@ test "an intact journal has no faults" with scenarios {
           warehouse has reached 1
           gateway has reached 1
 
+        Recovery messages: none
+
+        Left undone: none
+
         Faults: none
 
         """,

@@ -53,6 +53,16 @@ pub fn Message.last_number(self) -> Number {
   if @kind is :gap_filler(last) { last } else { @number }
 }
 
+// It's marked as a duplicate because its number has been used before.
+pub fn gap_filler(first: Number, last: Number) -> Message {
+  Message {
+    number: first,
+    is_duplicate: true,
+    kind: :gap_filler(last),
+    contents: "TYPE=GAPFILL|TO={last}|",
+  }
+}
+
 pub fn Message.encode(self) -> Text {
   mark = if @is_duplicate { "DUP=Y|" } else { "" }
   frame.wrap("SEQ={@number}|{mark}{@contents}")

@@ -1,6 +1,6 @@
 // Sets of message numbers. They're kept as spans, since one message can name billions of numbers.
 import sorted { SortedMap }
-import ./message { Number }
+import ./message { Message, Number }
 
 pub data Span { first: Number, last: Number } where first <= last
 
@@ -9,6 +9,10 @@ pub fn single(number: Number) -> Span { Span { first: number, last: number } }
 // Returns none if there are no numbers from `first` to `last`.
 pub fn between(first: Int, last: Int) -> Span? {
   if first > last { none } else { Span { first, last } }
+}
+
+pub fn covered_by(message: Message) -> Span {
+  Span { first: message.number, last: message.last_number() }
 }
 
 pub fn Span.describe(self) -> Text {

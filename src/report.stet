@@ -1,14 +1,26 @@
 // The report that the duty clerk reads.
 import printf
+import ./journal
 import ./numbers { Span }
+import ./recovery { Recovery }
 import ./resolve { Resolution }
 
 pub fn render(resolution: Resolution) -> Text {
-  faults = resolution.faults.map(fault => "line {fault.line}: {fault.problem.describe()}")
   [
     section("Counters in series {resolution.series}", counters(resolution)),
-    section("Faults", faults),
+    section("Recovery messages", resolution.recovery.messages.map(journal.sent_line)),
+    section("Left undone", undone(resolution.recovery)),
+    section(
+      "Faults",
+      resolution.faults.map(fault => "line {fault.line}: {fault.problem.describe()}"),
+    ),
   ].join("\n")
+}
+
+fn undone(recovery: Recovery) -> List<Text> {
+  recovery.unanswered.map(
+    span => "the gateway wants {span.describe()}, which can't be resent or safely skipped"
+  )
 }
 
 fn counters(resolution: Resolution) -> List<Text> {

@@ -2,6 +2,7 @@
 import ./faults { Fault }
 import ./journal
 import ./numbers { Span }
+import ./recovery { Recovery }
 import ./resets
 import ./series { Series }
 
@@ -10,6 +11,7 @@ pub data Resolution {
   sent: Int,         // the warehouse's highest number
   received: Int,     // the gateway's highest number
   gaps: List<Span>,  // the gateway's numbers that haven't arrived
+  recovery: Recovery,
   faults: List<Fault>,
 }
 
@@ -28,8 +30,11 @@ pub fn resolve(text: [u8]) -> Resolution {
     sent: current.sent.highest,
     received: current.received.highest,
     gaps: current.received.gaps().spans(),
+    recovery: recovery.plan(current),
     faults,
   }
 }
 
-pub fn Resolution.needs_attention(self) -> Bool { not @faults.is_empty() }
+pub fn Resolution.needs_attention(self) -> Bool {
+  not @faults.is_empty() or not @recovery.unanswered.is_empty()
+}
