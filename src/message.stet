@@ -63,6 +63,15 @@ pub fn gap_filler(first: Number, last: Number) -> Message {
   }
 }
 
+pub fn request(number: Number, first: Number, last: Number) -> Message {
+  Message {
+    number,
+    is_duplicate: false,
+    kind: :request(first, last),
+    contents: "TYPE=RESEND|FROM={first}|TO={last}|",
+  }
+}
+
 pub fn Message.encode(self) -> Text {
   mark = if @is_duplicate { "DUP=Y|" } else { "" }
   frame.wrap("SEQ={@number}|{mark}{@contents}")

@@ -1,20 +1,55 @@
 // What the warehouse should send next, to bring both sides back into step.
-import ./message { Message }
+import ./message { Message, Number }
 import ./numbers { Span }
 import ./replies
 import ./series { Series }
 
-pub data Recovery {
-  messages: List<Message>,
-  unanswered: List<Span>,  // what the gateway will still be waiting for
+// Why the warehouse can't send a message under a new number.
+pub table Obstacle | reason: Str {
+  logged_out       | "the link is logged out, and the logon will take the next number"
+  count_in_doubt   | "the journal may lack the last message sent, so the next number isn't known"
+  out_of_numbers   | "the warehouse's numbers have run out, so a reset is needed"
 }
 
+pub type Undone = unanswered(Span) | not_requested(Span, Obstacle) | reset_unsettled
+
+pub data Recovery { messages: List<Message> = [], undone: List<Undone> = [] }
+
 pub fn plan(series: Series) -> Recovery {
+  // A side may be counting from 1 again, and then an old number would mean another message to it.
+  if not series.resetting.is_empty() { return Recovery { undone: [:reset_unsettled] } }
+
+  var recovery = answer_requests(series)
+  recovery.request_gaps(series)
+  recovery
+}
+
+fn answer_requests(series: Series) -> Recovery {
   // A request may name far more numbers than the journal has lines, so start from the journal's.
   wanted = series.sent.originals.keys().filter(number => series.wanted.has(number)).sorted()
   messages = replies.answer(series.sent, wanted).map(reply => reply.to_message())
 
   var unanswered = copy series.wanted
   for message in messages { unanswered.remove(numbers.covered_by(message)) }
-  Recovery { messages, unanswered: unanswered.spans() }
+  Recovery { messages, undone: unanswered.spans().map(span => Undone.unanswered(span)) }
+}
+
+fn Recovery.request_gaps(edit self, series: Series) {
+  var gaps = series.received.gaps(), highest: Int = series.sent.highest
+  gaps.remove_all(series.requested)
+  for gap in gaps.spans() {
+    number = number_after(series, highest) catch obstacle {
+      @undone.push(:not_requested(gap, obstacle))
+      continue
+    }
+
+    @messages.push(message.request(number, gap.first, gap.last))
+    highest = number
+  }
+}
+
+fn number_after(series: Series, highest: Int) -> Number {
+  if series.is_count_in_doubt { fail Obstacle.count_in_doubt }
+  if series.is_logged_out { fail Obstacle.logged_out }
+  Number.of(highest + 1) else fail Obstacle.out_of_numbers
 }

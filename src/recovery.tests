@@ -4,12 +4,14 @@ import ./resolve
 
 fn recovery_for(shorthand: Str) -> Recovery { resolve.resolve(journal_of(shorthand)).recovery }
 
-fn expect_recovery(shorthand: Str, expected: Str, unanswered: Str = "") {
+fn expect_recovery(shorthand: Str, expected: Str, undone: [Undone] = []) {
   recovery = recovery_for(shorthand)
   expect recovery.messages.map(sent => journal.sent_line(sent) + "\n").join("")
     == journal_of(expected)
-  expect recovery.unanswered.map(span => span.describe()).join(" ") == unanswered
+  expect recovery.undone == undone
 }
+
+fn span(first: Number, last: Number) -> Span { Span { first, last } }
 
 const day = "> 1 LOGON, < 1 LOGON, > 2 HEARTBEAT, > 3 DECLARATION REF=A KG=5, > 4 HEARTBEAT, "
   + "> 5 AMENDMENT REF=A, > 6 LOGON"
@@ -66,12 +68,14 @@ test "a number with no intact copy is neither resent nor skipped" {
   expect_recovery(
     "> 1 LOGON, > ?, > 3 HEARTBEAT, < 1 RESEND FROM=1",
     "> 1 dup GAPFILL TO=1, > 3 dup GAPFILL TO=3",
-    unanswered: "2",
+    [:unanswered(span(2, 2))],
   )
 }
 
 test "a number that a heartbeat shared with a declaration isn't skipped" {
-  expect_recovery("> 1 HEARTBEAT, > 1 DECLARATION REF=A, < 1 RESEND FROM=1", "", unanswered: "1")
+  expect_recovery("> 1 HEARTBEAT, > 1 DECLARATION REF=A, < 1 RESEND FROM=1", "", [
+    :unanswered(span(1, 1)),
+  ])
 }
 
 test "a request for more than was sent is a fault, and the rest of it is answered" {
@@ -85,6 +89,53 @@ test "a huge gap in the journal costs nothing" {
   expect_recovery(
     "> 999999999999999999 LOGON, < 1 RESEND FROM=1",
     "> 999999999999999999 dup GAPFILL TO=999999999999999999",
-    unanswered: "1-999999999999999998",
+    [:unanswered(span(1, 999999999999999998))],
   )
+}
+
+test "each of the gateway's gaps is requested, after the answers" {
+  expect_recovery(
+    "{day}, < 4 LOGON, < 6 RESEND FROM=6",
+    "> 6 dup GAPFILL TO=6, > 7 RESEND FROM=2 TO=3, > 8 RESEND FROM=5 TO=5",
+  )
+}
+
+const asked = "{day}, < 4 LOGON, > 7 RESEND FROM=2"
+
+test "a gap isn't requested twice" {
+  expect_recovery(asked, "")
+  expect_recovery("{asked}, < 2 dup NOTICE", "")
+  expect_recovery("{asked}, < 6 HEARTBEAT", "> 8 RESEND FROM=5 TO=5")
+}
+
+test "a gap is requested again if the request or its answer may have been lost" {
+  expect_recovery("{asked}, > 8 LOGON, < 5 LOGON", "> 9 RESEND FROM=2 TO=3")
+  expect_recovery("{asked}, < ?", "> 8 RESEND FROM=2 TO=3")
+  expect_recovery("{asked}, < 3 dup NOTICE", "> 8 RESEND FROM=2 TO=2")
+  expect_recovery("{asked}, < 5 RESEND FROM=7", "> 7 dup GAPFILL TO=7, > 8 RESEND FROM=2 TO=3")
+}
+
+test "no number is used that something else may have taken" {
+  gap = "{day}, < 3 LOGON"
+  expect_recovery("{gap}, > ?", "", [:not_requested(span(2, 2), :count_in_doubt)])
+  expect_recovery("{gap}, < 4 RESEND FROM=8", "", [:not_requested(span(2, 2), :count_in_doubt)])
+  expect_recovery("{gap}, > ?, > 8 HEARTBEAT", "> 9 RESEND FROM=2 TO=2")
+  expect_recovery("{gap}, < 4 LOGOUT", "", [:not_requested(span(2, 2), :logged_out)])
+  expect_recovery("{gap}, < 4 LOGOUT, > 7 LOGON", "> 8 RESEND FROM=2 TO=2")
+}
+
+test "the last number can be used, and no more" {
+  expect_recovery(
+    "> 999999999999999998 LOGON, < 2 LOGON, < 4 HEARTBEAT",
+    "> 999999999999999999 RESEND FROM=1 TO=1",
+    [:not_requested(span(3, 3), :out_of_numbers)],
+  )
+}
+
+test "nothing is sent while a side may be counting from 1" {
+  side = each(">", "<")
+  proposed = "{day}, < 2 RESEND FROM=6, {side} 1 LOGON RESET=Y"
+  expect_recovery(proposed, "", [:reset_unsettled])
+  resumed = if side == ">" { "> 7 HEARTBEAT" } else { "< 3 HEARTBEAT" }
+  expect_recovery("{proposed}, {resumed}", "> 6 dup GAPFILL TO=6")
 }

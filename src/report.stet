@@ -2,14 +2,14 @@
 import printf
 import ./journal
 import ./numbers { Span }
-import ./recovery { Recovery }
+import ./recovery { Undone }
 import ./resolve { Resolution }
 
 pub fn render(resolution: Resolution) -> Text {
   [
     section("Counters in series {resolution.series}", counters(resolution)),
     section("Recovery messages", resolution.recovery.messages.map(journal.sent_line)),
-    section("Left undone", undone(resolution.recovery)),
+    section("Left undone", resolution.recovery.undone.map(undone_line)),
     section(
       "Faults",
       resolution.faults.map(fault => "line {fault.line}: {fault.problem.describe()}"),
@@ -17,10 +17,14 @@ pub fn render(resolution: Resolution) -> Text {
   ].join("\n")
 }
 
-fn undone(recovery: Recovery) -> List<Text> {
-  recovery.unanswered.map(
-    span => "the gateway wants {span.describe()}, which can't be resent or safely skipped"
-  )
+fn undone_line(undone: Undone) -> Text {
+  match undone {
+    :unanswered(span) =>
+      "the gateway wants {span.describe()}, which can't be resent or safely skipped"
+    :not_requested(span, obstacle) =>
+      "can't ask for the gateway's {span.describe()}: {obstacle.reason}"
+    :reset_unsettled => "nothing is safe to send until the proposed reset is agreed or given up"
+  }
 }
 
 fn counters(resolution: Resolution) -> List<Text> {

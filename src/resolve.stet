@@ -36,5 +36,5 @@ pub fn resolve(text: [u8]) -> Resolution {
 }
 
 pub fn Resolution.needs_attention(self) -> Bool {
-  not @faults.is_empty() or not @recovery.unanswered.is_empty()
+  not @faults.is_empty() or not @recovery.undone.is_empty()
 }

@@ -3,13 +3,22 @@ import ./counter { Counter }
 import ./faults { Fault, Problem }
 import ./journal { Entry, Side }
 import ./message { Message, Number }
-import ./numbers { NumberSet }
+import ./numbers { NumberSet, Span }
 
 pub type Series {
   pub readonly sent: Counter = Counter.new(),
   pub readonly received: Counter = Counter.new(),
   // The warehouse's numbers that the gateway has asked for, and that haven't been sent since.
   pub readonly wanted: NumberSet = NumberSet.new(),
+  // The gateway's numbers that the warehouse has asked for, and can still expect.
+  pub readonly requested: NumberSet = NumberSet.new(),
+  // The numbers that the warehouse's own requests were sent under.
+  own_requests: NumberSet = NumberSet.new(),
+  // The sides that proposed a reset that wasn't agreed, and haven't gone back to their old count.
+  pub readonly resetting: Set<Side> = Set(),
+  // Whether the warehouse may have used a higher number than the journal shows.
+  pub readonly is_count_in_doubt: Bool = false,
+  pub readonly is_logged_out: Bool = false,
   pub readonly faults: List<Fault> = [],
 }
 
@@ -18,8 +27,8 @@ pub fn Series.new() -> Series { Series {} }
 pub fn Series.follow(edit self, entry: Entry) {
   match entry.reading {
     :intact(message) => @follow_message(entry.line, entry.sender, message)
-    :damaged(damage) => @report(entry.line, :damaged(damage))
-    :unmarked => @report(entry.line, :unmarked)
+    :damaged(damage) => @follow_damage(entry.line, entry.sender, :damaged(damage))
+    :unmarked => @follow_damage(entry.line, entry.sender, :unmarked)
   }
 }
 
@@ -27,32 +36,76 @@ fn Series.report(edit self, line: Int, take problem: Problem) {
   @faults.push(Fault { line, problem })
 }
 
+// Asking twice is harmless, so this is called whenever a request or its answer may have been lost.
+fn Series.forget_requests(edit self) { @requested = NumberSet.new() }
+
+fn Series.follow_damage(edit self, line: Int, sender: Side, take problem: Problem) {
+  @report(line, problem)
+  match sender {
+    :warehouse => @is_count_in_doubt = true
+    :gateway => @forget_requests()
+  }
+}
+
 fn Series.follow_message(edit self, line: Int, sender: Side, message: Message) {
   edit counter = if sender is :warehouse { @sent } else { @received }
   verdict = counter.count(message)
-  if verdict is :refused(problem) { return @report(line, problem) }
-  if message.kind is :gap_filler(_)
-      and counter.first_business_in(numbers.covered_by(message)) is some(number) {
+  if verdict is :refused(problem) {
+    if problem is :unagreed_reset { @resetting.add(sender) }
+    return @report(line, problem)
+  }
+
+  span = numbers.covered_by(message)
+  if message.kind is :gap_filler(_) and counter.first_business_in(span) is some(number) {
     @report(line, :skips_business(number))
   }
 
+  if not message.is_duplicate { @follow_link(sender, message) }
   match sender {
-    :warehouse => @follow_sent(message)
-    :gateway => if verdict is :new { @follow_received(line, message) }
+    :warehouse => @wanted.remove(span)
+    // Resends come in order, so any that were due before this one have been lost.
+    :gateway => if message.is_duplicate { @requested.remove(Span { first: 1, last: span.last }) }
+  }
+
+  // A request counts even if earlier messages haven't arrived, or each side could wait forever.
+  if verdict is :new and message.kind is :request(first, last) {
+    match sender {
+      :warehouse => @follow_own_request(message.number, first, last)
+      :gateway => @follow_gateway_request(line, first, last)
+    }
   }
 }
 
-fn Series.follow_sent(edit self, message: Message) { @wanted.remove(numbers.covered_by(message)) }
+// Unlike a duplicate, a message with a fresh number shows how things stand now.
+fn Series.follow_link(edit self, sender: Side, message: Message) {
+  _ = @resetting.swap_remove(sender)
+  if sender is :warehouse { @is_count_in_doubt = false }
+  if message.kind is :logon | :reset | :logout {
+    @is_logged_out = message.kind is :logout
+    @forget_requests()
+  }
+}
 
-// A message counts even if earlier ones haven't arrived, or each side could wait for the other.
-fn Series.follow_received(edit self, line: Int, message: Message) {
-  if message.kind is :request(first, last) { @follow_gateway_request(line, first, last) }
+fn Series.follow_own_request(edit self, number: Number, first: Number, last: Number?) {
+  @own_requests.add(numbers.single(number))
+  if span_requested(first, last, @received) is some(span) { @requested.add(span) }
 }
 
 fn Series.follow_gateway_request(edit self, line: Int, first: Number, last: Number?) {
-  highest = @sent.highest
-
   // An open request may begin at the next number, and then asks for nothing.
-  if (last else (first - 1)) > highest { @report(line, :never_sent(highest)) }
-  if numbers.between(first, min(last else highest, highest)) is some(span) { @wanted.add(span) }
+  if (last else (first - 1)) > @sent.highest {
+    @report(line, :never_sent(@sent.highest))
+    @is_count_in_doubt = true
+  }
+
+  span = span_requested(first, last, @sent) else return
+  @wanted.add(span)
+
+  // A request that didn't arrive is housekeeping, so it'll be skipped and not resent.
+  if @own_requests.overlaps(span) { @forget_requests() }
+}
+
+// A request covers only the numbers that had been used when it was made.
+fn span_requested(first: Number, last: Number?, counter: Counter) -> Span? {
+  numbers.between(first, min(last else counter.highest, counter.highest))
 }
