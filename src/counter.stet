@@ -59,10 +59,22 @@ pub fn Counter.first_business_in(self, span: Span) -> Int? {
   (try @business.iter().at_least(span.first).at_most(span.last).first()).key
 }
 
+fn Counter.numbers_used(self) -> NumberSet {
+  var used = NumberSet.new()
+  if numbers.between(1, @highest) is some(all) { used.add(all) }
+  used
+}
+
 // The numbers below the highest that nothing has accounted for.
 pub fn Counter.gaps(self) -> NumberSet {
-  var gaps = NumberSet.new()
-  if numbers.between(1, @highest) is some(all) { gaps.add(all) }
+  var gaps = @numbers_used()
   gaps.remove_all(@accounted)
   gaps
+}
+
+// The gaps, and the numbers that only a gap filler vouches for.
+pub fn Counter.without_originals(self) -> NumberSet {
+  var lacking = @numbers_used()
+  for number, _ in @originals { lacking.remove(numbers.single(number)) }
+  lacking
 }

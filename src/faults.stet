@@ -9,6 +9,7 @@ pub type Problem =
   | changed(Number)
   | skips_business(Int)
   | never_sent(highest: Int)
+  | reused_reference(Text)
 
 pub data Fault { line: Int, problem: Problem }
 
@@ -21,5 +22,6 @@ pub fn Problem.describe(self) -> Text {
     :changed(number) => "the duplicate of number {number} differs from the original"
     :skips_business(number) => "the gap filler skips number {number}, which isn't housekeeping"
     :never_sent(highest) => "the request goes past {highest}, the last number recorded as sent"
+    :reused_reference(reference) => "a different declaration already has the reference {reference}"
   }
 }

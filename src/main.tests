@@ -14,6 +14,8 @@ test "an intact journal has no faults" with scenarios {
           warehouse has reached 1
           gateway has reached 1
 
+        Declarations: none
+
         Recovery messages: none
 
         Left undone: none

@@ -1,5 +1,6 @@
 // The report that the duty clerk reads.
 import printf
+import ./declarations { Listing }
 import ./journal
 import ./numbers { Span }
 import ./recovery { Undone }
@@ -8,6 +9,7 @@ import ./resolve { Resolution }
 pub fn render(resolution: Resolution) -> Text {
   [
     section("Counters in series {resolution.series}", counters(resolution)),
+    section("Declarations", resolution.declarations.map(listing_line)),
     section("Recovery messages", resolution.recovery.messages.map(journal.sent_line)),
     section("Left undone", resolution.recovery.undone.map(undone_line)),
     section(
@@ -15,6 +17,19 @@ pub fn render(resolution: Resolution) -> Text {
       resolution.faults.map(fault => "line {fault.line}: {fault.problem.describe()}"),
     ),
   ].join("\n")
+}
+
+fn listing_line(listing: Listing) -> Text {
+  place = match listing.place {
+    :at(span) => "series {listing.series}, number {span.describe()}"
+    :after(number) => "series {listing.series}, after number {number}"
+    :unknown => "series {listing.series}"
+  }
+
+  var line = "{listing.standing.status.name.pad_end(12)}  {(listing.reference else "?").pad_end(12)}  {place}"
+  if not listing.standing.note.is_empty() { line += ": {listing.standing.note}" }
+  if listing.shares_reference { line += " (its reference is shared, so check with customs)" }
+  line
 }
 
 fn undone_line(undone: Undone) -> Text {

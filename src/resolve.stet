@@ -1,6 +1,7 @@
 // Works out everything that the command reports, from the journal's bytes.
+import ./declarations { Listing, Register }
 import ./faults { Fault }
-import ./journal
+import ./journal { Entry }
 import ./numbers { Span }
 import ./recovery { Recovery }
 import ./resets
@@ -11,30 +12,56 @@ pub data Resolution {
   sent: Int,         // the warehouse's highest number
   received: Int,     // the gateway's highest number
   gaps: List<Span>,  // the gateway's numbers that haven't arrived
+  declarations: List<Listing>,
   recovery: Recovery,
   faults: List<Fault>,
 }
 
 pub fn resolve(text: [u8]) -> Resolution {
-  var current = Series.new(), series_count = 0, faults = List<Fault>()
-  for entries in take resets.split(journal.parse(text)) {
-    series_count += 1
-    current = Series.new()
-    for entry in take entries { current.follow(entry) }
+  var current = Series.new(1), register = Register.new()
+  var listings = List<Listing>(), faults = List<Fault>()
+  for index, entries in take resets.split(journal.parse(text)) {
+    current = follow_series(index + 1, entries, edit register)
+    listings.append(declarations.unrecorded(current))
     faults.extend(current.faults)
   }
 
+  listings.append(register.list(current))
+  listings.sort_by(listing => Int(listing.standing.status))
+  faults.extend(register.faults)
   faults.sort_by(fault => fault.line)
   Resolution {
-    series: series_count,
+    series: current.ordinal,
     sent: current.sent.highest,
     received: current.received.highest,
     gaps: current.received.gaps().spans(),
+    declarations: listings,
     recovery: recovery.plan(current),
     faults,
   }
 }
 
+fn follow_series(ordinal: Int, take entries: List<Entry>, edit register: Register) -> Series {
+  var series = Series.new(ordinal)
+  for entry in take entries {
+    match entry.reading {
+      :intact(message) => {
+        verdict = series.follow_message(entry.line, entry.sender, message)
+        match entry.sender {
+          :warehouse => register.note_sent(entry.line, ordinal, message, verdict)
+          :gateway => register.note_received(ordinal, message, verdict)
+        }
+      }
+      :damaged(damage) => series.follow_damage(entry.line, entry.sender, :damaged(damage))
+      :unmarked => series.follow_damage(entry.line, entry.sender, :unmarked)
+    }
+  }
+
+  series
+}
+
 pub fn Resolution.needs_attention(self) -> Bool {
-  not @faults.is_empty() or not @recovery.undone.is_empty()
+  not @faults.is_empty()
+    or not @recovery.undone.is_empty()
+    or @declarations.any(listing => listing.standing.status is :missing)
 }

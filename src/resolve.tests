@@ -39,7 +39,7 @@ test "an old number needs the duplicate mark" {
 
 test "a duplicate has to match its original" {
   expect faults_in("> 1 DECLARATION REF=A KG=5, > 1 dup DECLARATION REF=A KG=6")
-    == [(2, :changed(1))]
+    == [(2, :changed(1)), (2, :reused_reference("A"))]
 }
 
 test "a gap filler in the journal may skip only housekeeping" {

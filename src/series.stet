@@ -1,15 +1,18 @@
 // Both sides' numbering between two agreed resets. Reconnecting doesn't end a series.
-import ./counter { Counter }
+import ./counter { Counter, Verdict }
 import ./faults { Fault, Problem }
-import ./journal { Entry, Side }
+import ./journal { Side }
 import ./message { Message, Number }
 import ./numbers { NumberSet, Span }
 
 pub type Series {
+  pub readonly ordinal: Int,  // The first series is 1.
   pub readonly sent: Counter = Counter.new(),
   pub readonly received: Counter = Counter.new(),
   // The warehouse's numbers that the gateway has asked for, and that haven't been sent since.
   pub readonly wanted: NumberSet = NumberSet.new(),
+  // The warehouse's numbers that a gap filler has skipped since they were last asked for.
+  pub readonly skipped: NumberSet = NumberSet.new(),
   // The gateway's numbers that the warehouse has asked for, and can still expect.
   pub readonly requested: NumberSet = NumberSet.new(),
   // The numbers that the warehouse's own requests were sent under.
@@ -22,15 +25,7 @@ pub type Series {
   pub readonly faults: List<Fault> = [],
 }
 
-pub fn Series.new() -> Series { Series {} }
-
-pub fn Series.follow(edit self, entry: Entry) {
-  match entry.reading {
-    :intact(message) => @follow_message(entry.line, entry.sender, message)
-    :damaged(damage) => @follow_damage(entry.line, entry.sender, :damaged(damage))
-    :unmarked => @follow_damage(entry.line, entry.sender, :unmarked)
-  }
-}
+pub fn Series.new(ordinal: Int) -> Series { Series { ordinal } }
 
 fn Series.report(edit self, line: Int, take problem: Problem) {
   @faults.push(Fault { line, problem })
@@ -39,7 +34,7 @@ fn Series.report(edit self, line: Int, take problem: Problem) {
 // Asking twice is harmless, so this is called whenever a request or its answer may have been lost.
 fn Series.forget_requests(edit self) { @requested = NumberSet.new() }
 
-fn Series.follow_damage(edit self, line: Int, sender: Side, take problem: Problem) {
+pub fn Series.follow_damage(edit self, line: Int, sender: Side, take problem: Problem) {
   @report(line, problem)
   match sender {
     :warehouse => @is_count_in_doubt = true
@@ -47,12 +42,13 @@ fn Series.follow_damage(edit self, line: Int, sender: Side, take problem: Proble
   }
 }
 
-fn Series.follow_message(edit self, line: Int, sender: Side, message: Message) {
+pub fn Series.follow_message(edit self, line: Int, sender: Side, message: Message) -> Verdict {
   edit counter = if sender is :warehouse { @sent } else { @received }
   verdict = counter.count(message)
   if verdict is :refused(problem) {
     if problem is :unagreed_reset { @resetting.add(sender) }
-    return @report(line, problem)
+    @report(line, problem)
+    return verdict
   }
 
   span = numbers.covered_by(message)
@@ -62,7 +58,10 @@ fn Series.follow_message(edit self, line: Int, sender: Side, message: Message) {
 
   if not message.is_duplicate { @follow_link(sender, message) }
   match sender {
-    :warehouse => @wanted.remove(span)
+    :warehouse => {
+      @wanted.remove(span)
+      if message.kind is :gap_filler(_) { @skipped.add(span) }
+    }
     // Resends come in order, so any that were due before this one have been lost.
     :gateway => if message.is_duplicate { @requested.remove(Span { first: 1, last: span.last }) }
   }
@@ -74,6 +73,8 @@ fn Series.follow_message(edit self, line: Int, sender: Side, message: Message) {
       :gateway => @follow_gateway_request(line, first, last)
     }
   }
+
+  verdict
 }
 
 // Unlike a duplicate, a message with a fresh number shows how things stand now.
@@ -100,6 +101,7 @@ fn Series.follow_gateway_request(edit self, line: Int, first: Number, last: Numb
 
   span = span_requested(first, last, @sent) else return
   @wanted.add(span)
+  @skipped.remove(span)
 
   // A request that didn't arrive is housekeeping, so it'll be skipped and not resent.
   if @own_requests.overlaps(span) { @forget_requests() }

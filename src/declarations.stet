@@ -1,0 +1,131 @@
+// Which declarations got through. Unlike a number, a declaration outlives its series.
+import ./counter { Verdict }
+import ./faults { Fault }
+import ./message { Message, Number }
+import ./numbers { Span }
+import ./series { Series }
+
+// In the order that a clerk needs them.
+pub type Status = missing | outstanding | acknowledged
+
+pub table Standing  | status: Status | note: Str {
+  acknowledged      | :acknowledged  | ""
+  only_acknowledged | :acknowledged  | "the journal has no intact copy"
+  awaited           | :outstanding   | "not acknowledged yet"
+  wanted            | :outstanding   | "the gateway has asked for it again"
+  cut_off           | :missing       | "a reset came before any acknowledgement"
+  skipped           | :missing       | "a gap filler skipped it"
+  misnumbered       | :missing       | "it was sent under an old number"
+  unrecorded        | :missing       | "no intact copy, so it may have been a declaration"
+}
+
+pub type Place = at(Span) | after(Int) | unknown
+
+// A line of the list.
+pub data Listing {
+  standing: Standing,
+  reference: Text?,
+  series: Int,
+  place: Place,
+  shares_reference: Bool = false,
+}
+
+// `series` and `number` say where it was last sent, leaving out a faulty copy of a good one.
+type Declaration {
+  reference: Text,
+  series: Int,
+  number: Number,
+  // The numbers in that series that it's the original of.
+  held_under: List<Number> = [],
+  is_acknowledged: Bool = false,
+}
+
+// An acknowledgement gives only a reference, so it can't be matched once two declarations share it.
+type Named = one(contents: Text) | several
+
+pub type Register {
+  by_contents: Map<Text, Declaration> = Map(),
+  by_reference: Map<Text, Named> = Map(),
+  // The series of each acknowledgement for which no declaration had been recorded.
+  unmatched: Map<Text, Int> = Map(),
+  pub readonly faults: List<Fault> = [],
+}
+
+pub fn Register.new() -> Register { Register {} }
+
+pub fn Register.note_sent(edit self, line: Int, series: Int, sent: Message, verdict: Verdict) {
+  :declaration(reference) = sent.kind else return
+  if not @by_contents.has(sent.contents) {
+    is_reused = @by_reference.has(reference)
+    if is_reused {
+      @faults.push(Fault { line, problem: :reused_reference(reference) })
+    }
+
+    @by_reference[reference] = if is_reused { :several } else { :one(sent.contents) }
+
+    // Only a duplicate can be a copy of something that was acknowledged earlier.
+    is_acknowledged = sent.is_duplicate and not is_reused and @unmatched.has(reference)
+    if is_acknowledged { _ = @unmatched.swap_remove(reference) }
+    @by_contents[sent.contents] = Declaration {
+      reference,
+      series,
+      number: sent.number,
+      is_acknowledged,
+    }
+  }
+
+  if verdict is :new {
+    edit declaration = @by_contents[sent.contents]
+    if declaration.series != series { declaration.held_under.clear() }
+    declaration.series = series
+    declaration.number = sent.number
+    declaration.held_under.push(sent.number)
+  }
+}
+
+pub fn Register.note_received(edit self, series: Int, received: Message, verdict: Verdict) {
+  :acknowledgement(reference) = received.kind else return
+  if verdict is not :new { return }
+  match @by_reference.get(reference) {
+    some(:one(contents)) => @by_contents[contents].is_acknowledged = true
+    some(:several) => {}
+    none => @unmatched[reference] = series
+  }
+}
+
+fn Declaration.standing(self, current: Series) -> Standing {
+  if @is_acknowledged { return :acknowledged }
+  if @held_under.is_empty() { return :misnumbered }
+  if @series != current.ordinal { return :cut_off }
+  if @held_under.all(number => current.skipped.has(number)) { return :skipped }
+  if @held_under.any(number => current.wanted.has(number)) { :wanted } else { :awaited }
+}
+
+pub fn Register.list(self, current: Series) -> List<Listing> {
+  recorded = @by_contents.map((_, declaration) => Listing {
+    standing: declaration.standing(current),
+    reference: declaration.reference,
+    series: declaration.series,
+    place: :at(numbers.single(declaration.number)),
+    shares_reference: @by_reference[declaration.reference] is :several,
+  })
+
+  recorded + @unmatched.map((reference, series) => Listing {
+    standing: :only_acknowledged,
+    reference,
+    series,
+    place: :unknown,
+  })
+}
+
+// What the warehouse sent, or may have sent, that the journal can't show.
+pub fn unrecorded(series: Series) -> List<Listing> {
+  var places = series.sent.without_originals().spans().map(span => Place.at(span))
+  if series.is_count_in_doubt { places.push(:after(series.sent.highest)) }
+  places.map(place => Listing {
+    standing: :unrecorded,
+    reference: none,
+    series: series.ordinal,
+    place,
+  })
+}

@@ -1,0 +1,68 @@
+import ./helpers { journal_of }
+import ./resolve
+
+fn list_for(shorthand: Str) -> List<Listing> { resolve.resolve(journal_of(shorthand)).declarations }
+
+fn standings(shorthand: Str) -> Text {
+  list_for(shorthand).map(row => "{row.reference else "?"} {row.standing.name}").join(", ")
+}
+
+const a = "DECLARATION REF=A KG=5"
+const reset = "> 1 LOGON RESET=Y, < 1 LOGON RESET=Y"
+const sent = "> 1 LOGON, < 1 LOGON, > 2 {a}"
+
+test "a declaration is outstanding until the gateway acknowledges it" {
+  expect standings(sent) == "A awaited"
+  expect standings("{sent}, < 2 RESEND FROM=2") == "A wanted"
+  expect standings("{sent}, < 2 RESEND FROM=2, > 2 dup {a}") == "A awaited"
+  expect standings("{sent}, < {each("2", "9", "2 dup")} ACK REF=A") == "A acknowledged"
+  expect standings("{sent}, > 3 DECLARATION REF=B, < 2 ACK REF=A") == "B awaited, A acknowledged"
+}
+
+test "an acknowledgement that isn't believed doesn't count" {
+  unbelieved = each("< 1 ACK REF=A", "< 1 dup ACK REF=A", "< ?", "> 3 ACK REF=A")
+  expect standings("{sent}, {unbelieved}") == "A awaited"
+}
+
+test "a reset cuts off a declaration, until it's acknowledged or filed again" {
+  expect standings("{sent}, {reset}") == "A cut_off"
+  expect standings("{sent}, {reset}, < 2 ACK REF=A") == "A acknowledged"
+  expect standings("{sent}, > 1 LOGON RESET=Y, < 2 ACK REF=A, < 1 LOGON RESET=Y")
+    == "A acknowledged"
+  expect list_for("{sent}, {reset}, > 2 HEARTBEAT, > 3 {a}, < 2 RESEND FROM=2 TO=2")
+    == [Listing { standing: :awaited, reference: "A", series: 2, place: :at(numbers.single(3)) }]
+}
+
+test "a skipped declaration is missing, until it's asked for or filed again" {
+  skipped = "{sent}, < 2 RESEND FROM=1, > 1 dup GAPFILL TO=2"
+  expect standings(skipped) == "A skipped"
+  expect standings("{skipped}, < 3 RESEND FROM=2") == "A wanted"
+  expect standings("{skipped}, > 3 {a}") == "A awaited"
+}
+
+test "a declaration under an old number is missing, unless it's a copy" {
+  expect standings("{sent}, > 2 DECLARATION REF=B") == "B misnumbered, A awaited"
+  expect standings("{sent}, > 2 {a}") == "A awaited"
+}
+
+test "a number with no intact copy is missing, in any series" {
+  expect list_for("> 1 LOGON, > 4 HEARTBEAT, > ?, {reset}").map(row => (row.series, row.place))
+    == [(1, :at(Span { first: 2, last: 3 })), (1, :after(4))]
+  expect standings("> 1 LOGON, > 3 HEARTBEAT, > 2 dup GAPFILL TO=2") == "? unrecorded"
+}
+
+test "the gateway may acknowledge a declaration whose line is damaged" {
+  damaged = "> ?, < 1 ACK REF=A, > 2 HEARTBEAT"
+  expect standings(damaged) == "? unrecorded, A only_acknowledged"
+  expect standings("{damaged}, > 1 dup {a}") == "A acknowledged"
+  expect standings("{damaged}, > 3 {a}") == "? unrecorded, A awaited, A only_acknowledged"
+}
+
+test "an acknowledgement isn't matched to a reference that two declarations share" {
+  other = "> 3 DECLARATION REF=A KG=6"
+  expect standings("{sent}, {other}, < 2 ACK REF=A") == "A awaited, A awaited"
+  expect standings("{sent}, < 2 ACK REF=A, {other}") == "A awaited, A acknowledged"
+  expect list_for("{sent}, {other}").all(row => row.shares_reference)
+  expect resolve.resolve(journal_of("{sent}, {other}")).faults
+    == [Fault { line: 4, problem: :reused_reference("A") }]
+}
