@@ -1,5 +1,5 @@
 // These tests run the real main on a simulated machine.
-import server/scenarios { CommandResult, run_command }
+import server/scenarios { CommandResult, check_all_or_nothing, read_file, run_command, write_file }
 import ./helpers { journal_of }
 
 fn with_journal(text: Text, scene: fn()) {
@@ -47,3 +47,61 @@ test "it can't start without a journal" with scenarios {
       == CommandResult { exit_code: 2, stderr: "resend-resolver: \"x\": no such file or folder\n" }
   })
 }
+
+const example: Str = embed "../examples/dropped-link.journal"
+
+test "once the saved messages are added to the journal, nothing is left to send" with scenarios {
+  with_journal(example, () => {
+    expect run_command("journal --out out").exit_code == 0
+    recovery = journal_of(
+      "> 4 dup DECLARATION REF=GB-1003 GOODS=port LITRES=90, > 5 dup GAPFILL TO=6, "
+        + "> 7 RESEND FROM=3 TO=3"
+    )
+    expect read_file("out") == recovery
+
+    write_file("journal", example + recovery)
+    expect run_command("journal --out out").exit_code == 0
+    expect read_file("out") == ""
+  })
+}
+
+test "the journal is never overwritten" with scenarios {
+  with_journal(example, () => {
+    result = run_command("journal --out {each("journal", "./journal")}")
+    expect result.exit_code == 2 and result.stderr.contains("--out is the journal")
+    expect read_file("journal") == example
+  })
+}
+
+test "whatever fails, the saved messages are whole or absent" with scenarios {
+  with_journal(example, () => check_all_or_nothing("journal --out out"))
+}
+
+test "messages that can't be saved aren't reported as ready" with scenarios {
+  with_journal(example, () => {
+    result = run_command("journal --out nowhere/out")
+    expect result.exit_code == 3 and result.stdout == ""
+  })
+}
+
+test "control characters are resent exactly, but don't reach the terminal" with scenarios {
+  declaration = "DECLARATION REF=\u{1b}[2J GOODS=rosé"
+  with_journal(journal_of("> 1 {declaration}, < 1 RESEND FROM=1"), () => {
+    expect not run_command("journal --out out").stdout.contains("\u{1b}")
+    expect read_file("out") == journal_of("> 1 dup {declaration}")
+  })
+}
+
+test "the report words every fault, standing and thing left undone" with scenarios {
+  text = journal_of(
+    "> 1 DECLARATION REF=CUT, > 1 LOGON RESET=Y, < 1 LOGON RESET=Y, > 2 DECLARATION REF=SKIP, "
+      + "> 2 dup GAPFILL TO=2, > 2 DECLARATION REF=OLD, > 5 DECLARATION REF=TWO KG=1, "
+      + "> 5 dup DECLARATION REF=TWO KG=2, < 3 ACK REF=LOST, < 4 RESEND FROM=3 TO=6"
+  )
+
+  with_journal(text, () => {
+    expect run_command("journal") == CommandResult { exit_code: 1, stdout: troubled_report }
+  })
+}
+
+const troubled_report: Str = embed "../test/troubled.report"

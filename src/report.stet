@@ -19,6 +19,11 @@ pub fn render(resolution: Resolution) -> Text {
   ].join("\n")
 }
 
+// Unlike the report, this has each message's exact bytes.
+pub fn recovery_file(resolution: Resolution) -> Text {
+  resolution.recovery.messages.map(sent => journal.sent_line(sent) + "\n").join("")
+}
+
 fn listing_line(listing: Listing) -> Text {
   place = match listing.place {
     :at(span) => "series {listing.series}, number {span.describe()}"
