@@ -1,0 +1,146 @@
+// Compares the resolver with a slow model, on journals of one series that obey no rules at all.
+// The model is written from the rules in README.md and NOTES.md, and takes one number at a time.
+import ./helpers { line_of }
+import ./resolve
+
+type Small = Int where 1 <= it <= 6
+type Numbered = Int where 1 <= it <= 6 or it == 10  // 10 is above any range that a line covers.
+type Extra = Int where 0 <= it <= 3
+type Reference = a | b
+
+type Body =
+  | heartbeat
+  | logon
+  | notice
+  | declaration(Reference)
+  | ack(Reference)
+  | request(Small, Extra?)
+  | filler(Extra)
+
+data Line { is_sent: Bool, number: Numbered, is_duplicate: Bool, body: Body }
+type Lines = List<Line> where it.size <= 16
+
+const numbers_tried = 14
+
+fn Line.contents(self) -> Text {
+  match @body {
+    :heartbeat => "HEARTBEAT"
+    :logon => "LOGON"
+    :notice => "NOTICE"
+    :declaration(reference) => "DECLARATION REF={reference}"
+    :ack(reference) => "ACK REF={reference}"
+    :request(first, none) => "RESEND FROM={first}"
+    :request(first, some(extra)) => "RESEND FROM={first} TO={first + extra}"
+    :filler(extra) => "GAPFILL TO={@number + extra}"
+  }
+}
+
+fn Line.text(self) -> Text {
+  line_of(
+    "{if @is_sent { ">" } else { "<" }} {@number} {if @is_duplicate { "dup" } else { "" }} {@contents()}"
+  )
+}
+
+fn Line.end(self) -> Int {
+  if @body is :filler(extra) { @number + extra } else { @number }
+}
+
+fn Line.covers(self, number: Int) -> Bool { @number <= number <= @end() }
+fn Line.is_business(self) -> Bool { @body is :notice | :declaration(_) | :ack(_) }
+
+fn highest(believed: [Line], is_sent: Bool) -> Int {
+  believed.filter(line => line.is_sent == is_sent).map(line => line.end()).max() else 0
+}
+
+fn original(believed: [Line], is_sent: Bool, number: Int) -> Line? {
+  believed.first_where(
+    line => line.is_sent == is_sent and line.number == number and line.body is not :filler(_)
+  )
+}
+
+fn is_believed(earlier: [Line], line: Line) -> Bool {
+  if not line.is_duplicate { return line.number > highest(earlier, line.is_sent) }
+  first = original(earlier, line.is_sent, line.number) else return true
+  line.body is :filler(_) or first.body == line.body
+}
+
+fn is_wanted(believed: [Line], number: Int) -> Bool {
+  for at, line in reverse believed {
+    if line.is_sent and line.covers(number) { return false }
+    if not line.is_sent and line.body is :request(first, extra) {
+      is_repeat = original(believed[..at], false, line.number) is not none
+      is_in_range = first <= number <= first + (extra else numbers_tried)
+      if not is_repeat and is_in_range and number <= highest(believed[..at], true) { return true }
+    }
+  }
+
+  false
+}
+
+fn model_answer(lines: [Line], believed: [Line], number: Int) -> Text {
+  if not is_wanted(believed, number) { return "" }
+  first = original(believed, true, number) else return "unanswered"
+  if first.is_business() {
+    return Line { ..first, is_duplicate: true }.text().trim()[2..]
+  }
+
+  is_shared = lines.any(line => line.is_sent and line.number == number and line.is_business())
+  if is_shared { "unanswered" } else { "skipped" }
+}
+
+fn real_answer(result: resolve.Resolution, number: Int) -> Text {
+  var answers = ""
+  for sent in result.recovery.messages {
+    if sent.is_duplicate and sent.number <= number <= sent.last_number() {
+      answers += if sent.kind is :gap_filler(_) { "skipped" } else { sent.encode() }
+    }
+  }
+
+  for undone in result.recovery.undone {
+    if undone is :unanswered(span) and span.first <= number <= span.last { answers += "unanswered" }
+  }
+
+  answers
+}
+
+fn compare(lines: [Line]) {
+  var believed = List<Line>(), refused = List<Int>()
+  for at, line in lines {
+    if is_believed(believed, line) { believed.push(line) } else { refused.push(at + 1) }
+  }
+
+  result = resolve.resolve(lines.map(line => line.text()).join(""))
+  expect (result.sent, result.received) == (highest(believed, true), highest(believed, false))
+  expect result.faults
+      .filter(fault => fault.problem is :old_number(_) | :changed(_))
+      .map(fault => fault.line)
+    == refused
+
+  for number in 1..numbers_tried {
+    expect real_answer(result, number) == model_answer(lines, believed, number)
+
+    has_arrived = believed.any(line => not line.is_sent and line.covers(number))
+    expect result.gaps.any(gap => gap.first <= number <= gap.last)
+      == (number < result.received and not has_arrived)
+    expect result.declarations.any(
+      row => row.reference is none and row.place is :at(span) and span.first <= number <= span.last
+    ) == (number <= result.sent and original(believed, true, number) is none)
+  }
+
+  for reference in Reference.all {
+    rows = result.declarations.filter(row => row.reference == reference.name)
+    is_filed = lines.any(line => line.is_sent and line.body == :declaration(reference))
+    is_acknowledged = believed.any(line => not line.is_sent and line.body == :ack(reference))
+    expect rows.count(row => row.place is :at(_)) == if is_filed { 1 } else { 0 }
+    expect rows.any(row => row.standing.status is :acknowledged) == is_acknowledged
+  }
+}
+
+test "the resolver agrees with the model" (lines: Lines) {
+  compare(lines)
+
+  // Few random journals end with a request that's believed, so add one for everything.
+  compare(
+    lines + [Line { is_sent: false, number: 10, is_duplicate: false, body: :request(1, none) }]
+  )
+}
