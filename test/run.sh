@@ -22,6 +22,14 @@ echo '> LEN=21|SEQ=2|TYPE=HEARTBEAT|SUM=00000000|' > damaged
 expect_exit 1 "$PROGRAM" damaged
 expect_text out 'line 1: damaged message: SUM is 00000000'
 
+ln -s damaged link
+expect_exit 2 "$PROGRAM" damaged --out link
+expect_text err '--out is the journal'
+expect_text damaged HEARTBEAT
+
+cat damaged | expect_exit 1 "$PROGRAM" /dev/stdin
+expect_text out 'line 1: damaged message'
+
 expect_exit 2 "$PROGRAM" missing
 expect_text err 'no such file or folder'
 

@@ -1,0 +1,57 @@
+#!/usr/bin/env python3
+"""Runs the built program on large journals, with zlib's checksums as an outside reference."""
+import os
+import subprocess
+import sys
+import zlib
+
+COUNT = int(sys.argv[1]) if len(sys.argv) > 1 else 200_000
+
+
+def line(mark, number, contents, is_duplicate=False):
+    body = f"SEQ={number}|{'DUP=Y|' if is_duplicate else ''}TYPE={contents}|"
+    summed = f"LEN={len(body.encode())}|{body}"
+    return f"{mark} {summed}SUM={zlib.crc32(summed.encode()):08x}|\n"
+
+
+def declaration(number):
+    return f"DECLARATION|REF=GB-{number}|GOODS=rosé|LITRES={number % 900}"
+
+
+def check(name, journal, recovery, exit_code, status, listed):
+    with open("journal", "w", encoding="utf-8") as file:
+        file.writelines(journal)
+    command = [os.environ["PROGRAM"], "journal", "--out", "recovery"]
+    result = subprocess.run(command, capture_output=True, timeout=120)
+    assert result.returncode == exit_code, (name, result.returncode, result.stderr)
+    assert result.stdout.count(f"\n  {status} ".encode()) == listed, name
+    with open("recovery", encoding="utf-8") as file:
+        assert file.read() == "".join(recovery), name
+
+
+odd = range(1, COUNT, 2)
+
+check(
+    "everything is asked for, many times over",
+    [line(">", n, declaration(n)) + line(">", n + 1, "HEARTBEAT") for n in odd]
+    + [line("<", n, "RESEND|FROM=1") for n in range(1, COUNT)],
+    [line(">", n, declaration(n), True) + line(">", n + 1, f"GAPFILL|TO={n + 1}", True) for n in odd],
+    0, "outstanding", len(odd),
+)
+
+check(
+    "every other number is lost, and the rest arrive backward",
+    [line("<", n, "HEARTBEAT", True) + line(">", n, declaration(n), True) for n in reversed(odd)],
+    [line(">", odd[-1] + n // 2, f"RESEND|FROM={n - 1}|TO={n - 1}") for n in odd[1:]],
+    1, "missing", len(odd) - 1,
+)
+
+check(
+    "a reset cuts off each declaration",
+    [
+        line(">", 2, declaration(n)) + line(">", 1, "LOGON|RESET=Y") + line("<", 1, "LOGON|RESET=Y")
+        for n in odd
+    ],
+    [],
+    1, "missing", len(odd) + 1,  # The first series lacks its number 1.
+)
