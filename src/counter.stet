@@ -15,6 +15,13 @@ pub type Counter {
   // The numbers that an original or a gap filler has accounted for.
   accounted: NumberSet = NumberSet.new(),
 }
+  claim @business.is_valid()
+  claim every number, original in @originals {
+    original.number == number and number <= @highest and original.kind is not :gap_filler(_)
+  }
+  claim every number, original in @originals {
+    original.kind.is_housekeeping() or @business.has(number)
+  }
 
 pub type Verdict = new | repeat | refused(Problem)
 
@@ -33,6 +40,27 @@ fn Counter.judge(self, message: Message) -> Verdict {
 }
 
 pub fn Counter.count(edit self, message: Message) -> Verdict {
+  // An unmarked message is refused exactly when its number is old, and then it isn't recorded.
+  claim if not message.is_duplicate { (result is :refused(_)) == (message.number <= old @highest) }
+  claim if result is not :new {
+    @highest == old @highest and identical(@originals, old @originals)
+  }
+
+  claim @highest >= old @highest and (result is :refused(_) or @highest >= message.number)
+
+  // An original is recorded as it came, and is never replaced.
+  claim if result is :new and message.kind is not :gap_filler(_) {
+    @originals.get(message.number) == message
+  }
+
+  claim every number, original in old @originals { @originals.get(number) == original }
+
+  // Once a declaration has used a number, even wrongly, that number can never be skipped.
+  claim if message.kind is :declaration(_) { @is_business(message.number) }
+  claim every number: Number {
+    if (old self).is_business(number) { @is_business(number) }
+  }
+
   verdict = @judge(message)
   if not message.kind.is_housekeeping() { _ = @business.put(message.number, ()) }
   if verdict is :new {
@@ -44,6 +72,8 @@ pub fn Counter.count(edit self, message: Message) -> Verdict {
   verdict
 }
 
+pub fn Counter.is_business(self, number: Number) -> Bool { @business.has(number) }
+
 pub fn Counter.resendable(self, number: Number) -> read Message? {
   original = try @originals.get(number)
   if original.kind.is_housekeeping() { none } else { original }
@@ -51,7 +81,12 @@ pub fn Counter.resendable(self, number: Number) -> read Message? {
 
 // A number with no original may have been a declaration, so it can't be skipped.
 pub fn Counter.may_skip(self, number: Number) -> Bool {
-  @originals.has(number) and not @business.has(number)
+  claim result
+    == (@originals.get(number) is some(original)
+      and original.kind.is_housekeeping()
+      and not @is_business(number))
+
+  @originals.has(number) and not @is_business(number)
 }
 
 // The lowest number in the span that a gap filler mustn't skip.

@@ -1,4 +1,5 @@
 // What the warehouse should send next, to bring both sides back into step.
+import ./counter { Counter }
 import ./message { Message, Number }
 import ./numbers { Span }
 import ./replies
@@ -15,7 +16,35 @@ pub type Undone = unanswered(Span) | not_requested(Span, Obstacle) | reset_unset
 
 pub data Recovery { messages: List<Message> = [], undone: List<Undone> = [] }
 
+// Each number that a gap filler skips is on record as housekeeping, and as nothing else.
+spec fn skips_only_housekeeping(written: Message, sent: Counter) -> Bool {
+  if written.kind is :gap_filler(last) {
+    every number in written.number..=last {
+      sent.originals.get(number) is some(original)
+        and original.kind is :logon | :reset | :logout | :heartbeat | :request(_, _)
+        and not sent.is_business(number)
+    }
+  }
+}
+
+// Anything but a gap filler is either a marked, exact copy, or a request under an unused number.
+spec fn reuses_no_number(written: Message, sent: Counter) -> Bool {
+  match written.kind {
+    :gap_filler(_) => written.is_duplicate
+    :request(_, _) => written.number > sent.highest
+    else => written.is_duplicate
+      and sent.originals.get(written.number) is some(original)
+      and original.contents == written.contents
+  }
+}
+
+spec fn is_safe(written: Message, sent: Counter) -> Bool {
+  skips_only_housekeeping(written, sent) and reuses_no_number(written, sent)
+}
+
 pub fn plan(series: Series) -> Recovery {
+  claim every written in result.messages { is_safe(written, series.sent) }
+
   // A side may be counting from 1 again, and then an old number would mean another message to it.
   if not series.resetting.is_empty() { return Recovery { undone: [:reset_unsettled] } }
 

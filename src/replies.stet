@@ -5,11 +5,40 @@ import ./numbers { Span }
 
 pub type Reply = resend(Message) | skip(Span)
 
+spec fn is_sound(reply: Reply, sent: Counter) -> Bool {
+  match reply {
+    :resend(original) =>
+      sent.originals.get(original.number) == original and not original.kind.is_housekeeping()
+    :skip(run) => every number in run.first..=run.last { sent.may_skip(number) }
+  }
+}
+
+spec fn covers(reply: Reply, number: Int) -> Bool {
+  match reply {
+    :resend(original) => original.number == number
+    :skip(run) => run.first <= number <= run.last
+  }
+}
+
 // Answers each of the wanted numbers that can be answered. Given them in ascending order, it skips
 // each run of housekeeping with one gap filler.
 pub fn answer(sent: Counter, wanted: [Number]) -> List<Reply> {
+  claim every reply in result { is_sound(reply, sent) }
+  claim every number in wanted {
+    if sent.resendable(number) is not none or sent.may_skip(number) {
+      any reply in result { covers(reply, number) }
+    }
+  }
+
   var replies = List<Reply>()
-  for number in wanted {
+  for at, number in wanted {
+    invariant every reply in replies { is_sound(reply, sent) }
+    invariant every done in wanted[..at] {
+      if sent.resendable(done) is not none or sent.may_skip(done) {
+        any reply in replies { covers(reply, done) }
+      }
+    }
+
     if sent.resendable(number) is some(original) {
       replies.push(:resend(original))
     } else if sent.may_skip(number) {

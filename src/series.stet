@@ -43,6 +43,14 @@ pub fn Series.follow_damage(edit self, line: Int, sender: Side, take problem: Pr
 }
 
 pub fn Series.follow_message(edit self, line: Int, sender: Side, message: Message) -> Verdict {
+  // An old number with no duplicate mark is a fault on its line, and asks for and answers nothing.
+  spec highest = if sender is :warehouse { (old @sent).highest } else { (old @received).highest }
+  claim if not message.is_duplicate and message.number <= highest {
+    result is :refused(problem)
+      and @faults == old @faults + [Fault { line, problem }]
+      and identical(@wanted, old @wanted)
+  }
+
   edit counter = if sender is :warehouse { @sent } else { @received }
   verdict = counter.count(message)
   if verdict is :refused(problem) {
