@@ -87,7 +87,10 @@ pub fn Register.note_received(edit self, series: Int, received: Message, verdict
   :acknowledgement(reference) = received.kind else return
   if verdict is not :new { return }
   match @by_reference.get(reference) {
-    some(:one(contents)) => @by_contents[contents].is_acknowledged = true
+    some(:one(contents)) => {
+      edit declaration = @by_contents.get(contents) else panic("a reference names a declaration")
+      declaration.is_acknowledged = true
+    }
     some(:several) => {}
     none => @unmatched[reference] = series
   }
@@ -107,7 +110,7 @@ pub fn Register.list(self, current: Series) -> List<Listing> {
     reference: declaration.reference,
     series: declaration.series,
     place: :at(numbers.single(declaration.number)),
-    shares_reference: @by_reference[declaration.reference] is :several,
+    shares_reference: @by_reference.get(declaration.reference) is some(:several),
   })
 
   recorded + @unmatched.map((reference, series) => Listing {

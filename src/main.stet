@@ -1,6 +1,8 @@
 // resend-resolver JOURNAL [--out FILE]
 //
 // This is the only module that uses files or the terminal.
+must only panic explicitly
+
 import cli
 import io
 import ./report

@@ -19,6 +19,7 @@ pub type Kind =
 
 // `contents` is the fields from TYPE on, exactly as they were written. `kind` is what they mean.
 pub data Message { number: Number, is_duplicate: Bool, kind: Kind, contents: Text }
+  where if kind is :gap_filler(last) { number <= last }
 
 // Why a message can't be read.
 pub type Damage =
@@ -55,6 +56,8 @@ pub fn Message.last_number(self) -> Number {
 
 // It's marked as a duplicate because its number has been used before.
 pub fn gap_filler(first: Number, last: Number) -> Message {
+  require first <= last
+
   Message {
     number: first,
     is_duplicate: true,

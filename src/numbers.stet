@@ -1,6 +1,6 @@
 // Sets of message numbers. They're kept as spans, since one message can name billions of numbers.
 import sorted { SortedMap }
-import ./message { Message, Number }
+import ./message { Message, Number, max_number }
 
 pub data Span { first: Number, last: Number } where first <= last
 
@@ -8,6 +8,8 @@ pub fn single(number: Number) -> Span { Span { first: number, last: number } }
 
 // Returns none if there are no numbers from `first` to `last`.
 pub fn between(first: Int, last: Int) -> Span? {
+  require first >= 1, last <= max_number
+
   if first > last { none } else { Span { first, last } }
 }
 

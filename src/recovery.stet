@@ -1,5 +1,5 @@
 // What the warehouse should send next, to bring both sides back into step.
-import ./counter { Counter }
+import ./counter { Counter, Highest }
 import ./message { Message, Number }
 import ./numbers { Span }
 import ./replies
@@ -64,7 +64,7 @@ fn answer_requests(series: Series) -> Recovery {
 }
 
 fn Recovery.request_gaps(edit self, series: Series) {
-  var gaps = series.received.gaps(), highest: Int = series.sent.highest
+  var gaps = series.received.gaps(), highest: Highest = series.sent.highest
   gaps.remove_all(series.requested)
   for gap in gaps.spans() {
     number = number_after(series, highest) catch obstacle {
@@ -77,7 +77,7 @@ fn Recovery.request_gaps(edit self, series: Series) {
   }
 }
 
-fn number_after(series: Series, highest: Int) -> Number {
+fn number_after(series: Series, highest: Highest) -> Number {
   if series.is_count_in_doubt { fail Obstacle.count_in_doubt }
   if series.is_logged_out { fail Obstacle.logged_out }
   Number.of(highest + 1) else fail Obstacle.out_of_numbers

@@ -12,7 +12,7 @@ type Response = agrees | drops | waits
 fn Proposal.response(self, entry: Entry) -> Response {
   :intact(message) = entry.reading else return :waits
   if entry.sender == @proposer {
-    continues_new_count = message.number == @lines + 1 and not message.is_duplicate
+    continues_new_count = message.number - 1 == @lines and not message.is_duplicate
     if continues_new_count and message.kind is not :logon { :waits } else { :drops }
   } else if is_reset(entry) {
     :agrees
