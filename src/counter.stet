@@ -54,6 +54,7 @@ pub fn Counter.count(edit self, message: Message) -> Verdict {
   }
 
   claim every number, original in old @originals { @originals.get(number) == original }
+  claim every number, original in @originals { (old @originals).has(number) or original == message }
 
   // Once a declaration has used a number, even wrongly, that number can never be skipped.
   claim if message.kind is :declaration(_) { @is_business(message.number) }
