@@ -16,3 +16,20 @@ SPEC.md is a brief, so these were decided here.
 5. A message with the wrong length or checksum is reported as a fault, and isn't believed.
 6. Every declaration is on the list, and none is shown as acknowledged unless the gateway acknowledged it.
 7. The journal is never overwritten.
+
+## Other rules
+- A journal begins at the start of a series. Any numbers before its first are treated as lost.
+- A number is old if it's no higher than one that its sender has already used, even if it would fill a gap.
+- A duplicate whose contents differ from the original's is a fault, and isn't believed.
+- A request or an acknowledgement counts even if earlier numbers haven't arrived.
+- The gateway's request lasts through reconnections, until each number has been resent or skipped, or a reset is agreed. One that goes past the last number sent is a fault, and the rest of it is answered.
+- A gap isn't asked for twice, unless the request or its answer may have been lost: after a logon or a logout, a damaged line from the gateway, a resend of a later number, or the gateway asking for a number that one of the warehouse's requests had.
+- No new request is written while the link is logged out, or while the warehouse's next number is in doubt. It's in doubt from a damaged line of its own, or a request past its last number, until it sends a fresh number.
+- A line with neither `>` nor `<` counts as a damaged line of the warehouse's.
+- A proposed reset lapses if the other side sends a plain logon or a logout, or the proposer logs on again or sends anything but 2, 3 and so on. Messages that cross an agreed reset stay in their sender's series.
+- After a reset that wasn't agreed, nothing is written until the proposer goes back to its old count or a reset is agreed.
+- A gap filler in the journal that skips anything but housekeeping is a fault, but the other side is taken to have obeyed it. A declaration that it skipped is missing until it's acknowledged, asked for again or filed again.
+- The warehouse's own gap filler doesn't vouch for a number with no intact copy, which stays on the list as missing.
+- A declaration that's filed again with exactly the same contents is the same declaration, under any number or series. Different contents under the same reference are a fault, and later acknowledgements of that reference are matched to neither.
+- An acknowledgement of a reference that the journal doesn't have gets its own line on the list.
+- The report replaces control characters, so send the messages from `--out`, which has their exact bytes.
