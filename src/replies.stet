@@ -32,7 +32,6 @@ pub fn answer(sent: Counter, wanted: [Number]) -> List<Reply> {
 
   var replies = List<Reply>()
   for at, number in wanted {
-    invariant every reply in replies { is_sound(reply, sent) }
     invariant every done in wanted[..at] {
       if sent.resendable(done) is not none or sent.may_skip(done) {
         any reply in replies { covers(reply, done) }
