@@ -1,5 +1,6 @@
 // These tests run the real main on a simulated machine.
 import server/scenarios { CommandResult, check_all_or_nothing, read_file, run_command, write_file }
+import ./frame
 import ./helpers { journal_of }
 
 fn with_journal(text: Text, scene: fn()) {
@@ -92,7 +93,7 @@ test "control characters are resent exactly, but don't reach the terminal" with 
   })
 }
 
-test "the report words every fault, standing and thing left undone" with scenarios {
+test "the report on a journal with many things wrong" with scenarios {
   text = journal_of(
     "> 1 DECLARATION REF=CUT, > 1 LOGON RESET=Y, < 1 LOGON RESET=Y, > 2 DECLARATION REF=SKIP, "
       + "> 2 dup GAPFILL TO=2, > 2 DECLARATION REF=OLD, > 5 DECLARATION REF=TWO KG=1, "
@@ -105,3 +106,37 @@ test "the report words every fault, standing and thing left undone" with scenari
 }
 
 const troubled_report: Str = embed "../test/troubled.report"
+
+test "each message that breaks the format is explained" with scenarios {
+  bodies = ["SEQ=1", "SEQ=1|TYPE=ACK|", "SEQ=5|TYPE=GAPFILL|TO=4|", "SEQ=2|TYPE=LOGON|RESET=Y|"]
+  text = bodies.map(body => "< {frame.wrap(body)}\n").join("") + "< SEQ=1|\n< LEN=6|SEQ=1|\n"
+  with_journal(text, () => {
+    expect run_command("journal").stdout.ends_with("""
+      Faults:
+        line 1: damaged message: it isn't a series of TAG=VALUE| fields
+        line 2: damaged message: its REF field is missing, misplaced, repeated or invalid
+        line 3: damaged message: its range ends before it begins
+        line 4: damaged message: a reset has to be number 1
+        line 5: damaged message: it doesn't begin with a LEN field
+        line 6: damaged message: it doesn't end with a SUM field
+
+      """)
+  })
+}
+
+test "a reset that's still unanswered is explained" with scenarios {
+  with_journal(journal_of("> 1 LOGON, < 1 RESEND FROM=1, > 1 LOGON RESET=Y"), () => {
+    result = run_command("journal")
+    expect result.exit_code == 1
+    expect result.stdout.ends_with("""
+      Recovery messages: none
+
+      Left undone:
+        nothing is safe to send until the proposed reset is agreed or given up
+
+      Faults:
+        line 3: old number 1 proposes a reset that wasn't agreed
+
+      """)
+  })
+}
