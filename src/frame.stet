@@ -20,9 +20,34 @@ pub fn FrameError.describe(self) -> Text {
   }
 }
 
-fn hex(checksum: u32) -> Text { Int(checksum).hex(checksum_digits) }
+// What lies between the first field and the 13 bytes of `SUM=9f507da8|`.
+pub spec fn body_of(framed: [u8]) -> [u8] {
+  rest = framed.cut('|').1 else return []
+  rest[..max(rest.size - 13, 0)]
+}
+
+// Rule 5: the message begins with its body's length, and ends with the checksum of all the rest.
+pub spec fn is_intact(framed: [u8]) -> Bool {
+  opaque
+  header = framed.cut('|').0
+  end = framed.size - 13
+  header.size < end
+    and header.starts_with("LEN=")
+    and header[4..].parse_digits(10) == body_of(framed).size
+    and framed[end..].starts_with("SUM=")
+    and framed[end + 4..end + 12].parse_digits(16) == Int(crc.crc32_of(0, framed[..end]))
+    and framed[end + 12] == '|'
+}
+
+fn hex(checksum: u32) -> Text {
+  claim result.size == 8 and result.bytes.parse_digits(16) == Int(checksum)
+
+  Int(checksum).hex(checksum_digits)
+}
 
 pub fn wrap(body: Str) -> Text {
+  claim is_intact(result) and body_of(result) == body.bytes
+
   summed = "LEN={body.size}|{body}"
   "{summed}SUM={hex(crc.crc32(0, summed))}|"
 }
@@ -36,6 +61,9 @@ fn stated_length(header: [u8]) -> Int? { (try header.strip_prefix("LEN=")).parse
 
 // Returns the body, if the length and the checksum are both right.
 pub fn unwrap(framed: [u8]) -> [u8] {
+  claim succeeds == is_intact(framed)
+  claim if succeeds { result == body_of(framed) }
+
   (header, some(rest)) = framed.cut('|') else fail FrameError.no_length
   length = stated_length(header) else fail FrameError.no_length
   if rest.size < trailer_size { fail FrameError.no_checksum }
