@@ -1,6 +1,8 @@
 // The protocol's messages, and how each is read and written. README.md gives the format.
 import ./frame { FrameError }
 
+part proofs/message
+
 pub const max_number = 999_999_999_999_999_999
 
 // A message's place in its sender's count.
@@ -18,8 +20,70 @@ pub type Kind =
   | other
 
 // `contents` is the fields from TYPE on, exactly as they were written. `kind` is what they mean.
-pub data Message { number: Number, is_duplicate: Bool, kind: Kind, contents: Text }
-  where if kind is :gap_filler(last) { number <= last }
+pub type Message {
+  pub readonly number: Number,
+  pub readonly is_duplicate: Bool,
+  pub readonly kind: Kind,
+  pub readonly contents: Text,
+} where if kind is :gap_filler(last) { number <= last }
+  // The rules are proved of `kind`, but the other side reads `contents`, so they have to agree.
+  claim means(@contents, @kind)
+  claim not @contents.starts_with("DUP=Y|")
+
+// The value of the first field with this tag.
+spec fn value_in(contents: [u8], tag: [u8]) -> [u8]? {
+  opaque
+  (try contents.parts('|').first_where(part => part.cut('=').0 == tag)).cut('=').1
+}
+
+spec fn number_in(contents: [u8], tag: [u8]) -> Int? {
+  (try value_in(contents, tag)).parse_digits(10)
+}
+
+// README.md's table of types.
+pub spec fn means(contents: [u8], kind: Kind) -> Bool {
+  opaque
+  name = value_in(contents, "TYPE") else return false
+  match kind {
+    :logon => name == "LOGON" and value_in(contents, "RESET") is none
+    :reset => name == "LOGON" and value_in(contents, "RESET") == "Y"
+    :logout => name == "LOGOUT"
+    :heartbeat => name == "HEARTBEAT"
+    :request(first, last) => name == "RESEND"
+      and number_in(contents, "FROM") == first
+      and if last is some(to) {
+        number_in(contents, "TO") == to
+      } else {
+        value_in(contents, "TO") is none
+      }
+    :gap_filler(last) => name == "GAPFILL" and number_in(contents, "TO") == last
+    :declaration(reference) =>
+      name == "DECLARATION" and value_in(contents, "REF") == reference.bytes
+    :acknowledgement(reference) => name == "ACK" and value_in(contents, "REF") == reference.bytes
+    :other => name != "LOGON"
+      and name != "LOGOUT"
+      and name != "HEARTBEAT"
+      and name != "RESEND"
+      and name != "GAPFILL"
+      and name != "DECLARATION"
+      and name != "ACK"
+  }
+}
+
+// True if `framed` is this message: an intact frame, its number, its mark and then its contents.
+pub spec fn spells(framed: [u8], message: Message) -> Bool {
+  opaque
+  (numbering, some(rest)) = frame.body_of(framed).cut('|') else return false
+  frame.is_intact(framed)
+    and numbering.starts_with("SEQ=")
+    and numbering[4..].parse_digits(10) == message.number
+    and rest
+      == if message.is_duplicate {
+        "DUP=Y|" + message.contents.bytes
+      } else {
+        message.contents.bytes
+      }
+}
 
 // Why a message can't be read.
 pub type Damage =
@@ -55,9 +119,10 @@ pub fn Message.last_number(self) -> Number {
 }
 
 // It's marked as a duplicate because its number has been used before.
-pub fn gap_filler(first: Number, last: Number) -> Message {
+pub inline fn gap_filler(first: Number, last: Number) -> Message {
   require first <= last
 
+  proof gap_filler_fields(last)
   Message {
     number: first,
     is_duplicate: true,
@@ -67,6 +132,7 @@ pub fn gap_filler(first: Number, last: Number) -> Message {
 }
 
 pub fn request(number: Number, first: Number, last: Number) -> Message {
+  proof request_fields(first, last)
   Message {
     number,
     is_duplicate: false,
@@ -75,28 +141,46 @@ pub fn request(number: Number, first: Number, last: Number) -> Message {
   }
 }
 
+pub fn Message.as_duplicate(self) -> Message { Message { ..self, is_duplicate: true } }
+
 pub fn Message.encode(self) -> Text {
+  claim spells(result, self)
+
   mark = if @is_duplicate { "DUP=Y|" } else { "" }
   frame.wrap("SEQ={@number}|{mark}{@contents}")
 }
 
 pub fn decode(framed: [u8]) -> Message {
+  claim if succeeds { spells(framed, result) }
+
   bytes = frame.unwrap(framed) catch error { fail Damage.frame(error) }
   body = bytes.utf8() else fail Damage.not_utf8
   (numbering, some(rest)) = body.cut('|') else fail Damage.not_fields
   number = to_number("SEQ", numbering.strip_prefix("SEQ="))
   contents = rest.trim_prefix("DUP=Y|")
-  kind = read_kind(number, split_fields(contents))
+  kind = read_kind(number, contents)
   Message { number, is_duplicate: rest.starts_with("DUP=Y|"), kind, contents }
 }
 
 type Field { tag: Str, value: Str }
 
+// Each field ends with a `|`, so the last part is empty.
+spec fn are_fields_of(fields: [Field], contents: [u8]) -> Bool {
+  parts = contents.parts('|')
+  parts.size == fields.size + 1 and parts[fields.size] == "" and every at, each in fields {
+    parts[at].cut('=').0 == each.tag.bytes and parts[at].cut('=').1 == each.value.bytes
+  }
+}
+
 fn split_fields(contents: Str) -> List<Field> {
+  claim if succeeds { are_fields_of(result, contents) }
+  claim if succeeds { not contents.starts_with("DUP=Y|") }
+
   joined = contents.strip_suffix("|") else fail Damage.not_fields
+  proof parts_join(joined, '|', "")
   var fields = List<Field>()
-  for field in joined.split('|') {
-    (tag, some(value)) = field.cut('=') else fail Damage.not_fields
+  for part in joined.split('|') {
+    (tag, some(value)) = part.cut('=') else fail Damage.not_fields
     if tag.is_empty() { fail Damage.not_fields }
     if tag is "LEN" | "SEQ" | "DUP" | "SUM" { fail Damage.bad_field(tag) }
     fields.push(Field { tag, value })
@@ -108,6 +192,9 @@ fn split_fields(contents: Str) -> List<Field> {
 // Other tags may repeat, as a declaration's items do, but not one that the protocol reads.
 fn value_of(fields: [Field], tag: Str) -> Str? {
   from fields
+  claim every contents: Text {
+    if succeeds and are_fields_of(fields, contents) { result?.bytes == value_in(contents, tag) }
+  }
 
   if fields.count(field => field.tag == tag) > 1 { fail Damage.bad_field(tag) }
   (try fields.first_where(field => field.tag == tag)).value
@@ -132,7 +219,14 @@ fn range_end(first: Number, digits: Str) -> Number {
   last
 }
 
-fn read_kind(number: Number, fields: [Field]) -> Kind {
+fn read_kind(number: Number, contents: Str) -> Kind {
+  claim if succeeds {
+    means(contents, result) and not contents.starts_with("DUP=Y|")
+  }
+
+  claim if succeeds and result is :gap_filler(last) { number <= last }
+
+  fields = split_fields(contents)
   if fields.first()?.tag != "TYPE" { fail Damage.bad_field("TYPE") }
   match required(fields, "TYPE") {
     "LOGON" => {

@@ -25,6 +25,7 @@ test "a message that breaks the format is refused" {
   expect read("SEQ=1|TYPE=LOGON|=1|") fails :not_fields
   expect read("SEQ=1|DUP=N|TYPE=LOGON|") fails :bad_field("DUP")
   expect read("SEQ=1|TYPE=LOGON|DUP=Y|") fails :bad_field("DUP")
+  expect read("SEQ=1|DUP=Y|DUP=Y|TYPE=LOGON|") fails :bad_field("DUP")
   expect read("SEQ=1|REF=A|TYPE=ACK|") fails :bad_field("TYPE")
   expect read("SEQ=1|TYPE=HEARTBEAT|TYPE=DECLARATION|") fails :bad_field("TYPE")
   expect read("SEQ=1|TYPE=DECLARATION|REF=|") fails :bad_field("REF")
@@ -44,4 +45,14 @@ test "a declaration reads back as it was written" (
   contents = "TYPE=DECLARATION|REF=A|GOODS={goods.replace("|", "/")}|"
   message = Message { number, is_duplicate, kind: :declaration("A"), contents }
   expect decode(message.encode()) == message
+}
+
+test "a gap filler and a request read back as they were written" (
+  number: Number,
+  a: Number,
+  b: Number,
+) {
+  for written in [gap_filler(min(a, b), max(a, b)), request(number, min(a, b), max(a, b))] {
+    expect decode(written.encode()) == written
+  }
 }

@@ -54,7 +54,7 @@ pub fn answer(sent: Counter, wanted: [Number]) -> List<Reply> {
 
 pub fn Reply.to_message(self) -> Message {
   match self {
-    :resend(original) => Message { ..original, is_duplicate: true }
+    :resend(original) => original.as_duplicate()
     :skip(run) => message.gap_filler(run.first, run.last)
   }
 }
