@@ -11,7 +11,30 @@ pub type Reading = intact(Message) | damaged(Damage) | unmarked
 // A line with no mark counts as the warehouse's, since it may have been a declaration.
 pub data Entry { line: Int, sender: Side, reading: Reading }
 
+spec fn lines_of(journal: [u8]) -> [[u8]] {
+  (journal.strip_prefix("\u{feff}") else journal).parts('\n')
+}
+
+spec fn is_ignored(text: [u8]) -> Bool { text.size == 0 or text[0] == '#' }
+
+// The entry has the line's sender, and it has a message only if the line spells that message.
+spec fn is_read_from(entry: Entry, text: [u8]) -> Bool {
+  (entry.sender is :gateway) == text.starts_with("<")
+    and (entry.reading is :unmarked) == not (text.starts_with("<") or text.starts_with(">"))
+    and if entry.reading is :intact(read) { message.spells(text[1..].trim_start(), read) }
+}
+
 pub fn parse(journal: [u8]) -> List<Entry> {
+  // Each line that isn't blank or a comment gives one entry, in order.
+  spec lines = lines_of(journal)
+  claim result.map(entry => entry.line)
+    == range_list(1, lines.size + 1).filter(line => not is_ignored(lines[line - 1].trim()))
+
+  // Rule 5: so a line with the wrong length or checksum gives an entry with no message.
+  claim every entry in result {
+    1 <= entry.line <= lines.size and is_read_from(entry, lines[entry.line - 1].trim())
+  }
+
   var entries = List<Entry>(), line = 0
   for untrimmed in (journal.strip_prefix("\u{feff}") else journal).split('\n') {
     line += 1
@@ -23,6 +46,8 @@ pub fn parse(journal: [u8]) -> List<Entry> {
 }
 
 fn parse_entry(line: Int, text: [u8]) -> Entry {
+  claim result.line == line and is_read_from(result, text)
+
   for sender in Side.all {
     framed = text.strip_prefix(sender.mark) else continue
     decoded = message.decode(framed.trim_start()) catch damage {
@@ -36,4 +61,8 @@ fn parse_entry(line: Int, text: [u8]) -> Entry {
 }
 
 // The line that records a message from the warehouse.
-pub fn sent_line(sent: Message) -> Text { "{Side.warehouse.mark} {sent.encode()}" }
+pub fn sent_line(sent: Message) -> Text {
+  claim result.starts_with("> ") and message.spells(result.bytes[2..], sent)
+
+  "{Side.warehouse.mark} {sent.encode()}"
+}
