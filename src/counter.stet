@@ -90,6 +90,14 @@ pub fn Counter.may_skip(self, number: Number) -> Bool {
   @originals.has(number) and not @is_business(number)
 }
 
+// An original is resent, unless it's housekeeping. Then it's skipped, if it has the number to
+// itself.
+pub spec fn Counter.can_answer(self, number: Number) -> Bool {
+  @originals.get(number) is some(original)
+    and (original.kind is :declaration(_) | :acknowledgement(_) | :other
+      or not @is_business(number))
+}
+
 // The lowest number in the span that a gap filler mustn't skip.
 pub fn Counter.first_business_in(self, span: Span) -> Int? {
   (try @business.iter().at_least(span.first).at_most(span.last).first()).key

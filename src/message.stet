@@ -118,6 +118,10 @@ pub fn Message.last_number(self) -> Number {
   if @kind is :gap_filler(last) { last } else { @number }
 }
 
+pub spec fn Message.covers(self, number: Int) -> Bool {
+  if @kind is :gap_filler(last) { @number <= number <= last } else { number == @number }
+}
+
 // It's marked as a duplicate because its number has been used before.
 pub inline fn gap_filler(first: Number, last: Number) -> Message {
   require first <= last

@@ -42,8 +42,31 @@ spec fn is_safe(written: Message, sent: Counter) -> Bool {
   skips_only_housekeeping(written, sent) and reuses_no_number(written, sent)
 }
 
+// A resend or a gap filler stands for this number.
+pub spec fn Recovery.answers(self, number: Int) -> Bool {
+  any written in @messages { written.is_duplicate and written.covers(number) }
+}
+
+// The report will say that this number can't be answered.
+pub spec fn Recovery.gives_up(self, number: Int) -> Bool {
+  any undone in @undone { undone is :unanswered(span) and span.holds(number) }
+}
+
+// Each wanted number is answered if that's safe, and is given up if it isn't. No other is either.
+spec fn Recovery.accounts_for_requests(self, series: Series) -> Bool {
+  every number: Number {
+    @answers(number) == (series.wanted.holds(number) and series.sent.can_answer(number))
+      and @gives_up(number) == (series.wanted.holds(number) and not series.sent.can_answer(number))
+  }
+}
+
 pub fn plan(series: Series) -> Recovery {
   claim every written in result.messages { is_safe(written, series.sent) }
+  claim if series.resetting.is_empty() {
+    result.accounts_for_requests(series)
+  } else {
+    result.messages == [] and result.undone == [:reset_unsettled]
+  }
 
   // A side may be counting from 1 again, and then an old number would mean another message to it.
   if not series.resetting.is_empty() { return Recovery { undone: [:reset_unsettled] } }
@@ -54,16 +77,59 @@ pub fn plan(series: Series) -> Recovery {
 }
 
 fn answer_requests(series: Series) -> Recovery {
+  claim every written in result.messages { is_safe(written, series.sent) }
+  claim result.accounts_for_requests(series)
+
   // A request may name far more numbers than the journal has lines, so start from the journal's.
   wanted = series.sent.originals.keys().filter(number => series.wanted.has(number)).sorted()
-  messages = replies.answer(series.sent, wanted).map(reply => reply.to_message())
+  prove every number: Number {
+    wanted.has(number) == (series.wanted.holds(number) and series.sent.originals.has(number))
+  }
+
+  chosen = replies.answer(series.sent, wanted)
+  messages = chosen.map(reply => reply.to_message())
+  prove every written in messages { written.is_duplicate }
+  prove every at, written in messages {
+    every number: Number { written.covers(number) == replies.covers(chosen[at], number) }
+  }
+
+  prove every written in messages {
+    every number: Number {
+      if written.covers(number) {
+        series.wanted.holds(number) and series.sent.can_answer(number)
+      }
+    }
+  }
+
+  prove every number: Number {
+    if series.wanted.holds(number) and series.sent.can_answer(number) {
+      any written in messages { written.covers(number) }
+    }
+  }
 
   var unanswered = copy series.wanted
-  for message in messages { unanswered.remove(numbers.covered_by(message)) }
+  for at, message in messages {
+    invariant every number: Number {
+      unanswered.holds(number)
+        == (series.wanted.holds(number) and not any done in messages[..at] { done.covers(number) })
+    }
+
+    unanswered.remove(numbers.covered_by(message))
+  }
+
   Recovery { messages, undone: unanswered.spans().map(span => Undone.unanswered(span)) }
 }
 
 fn Recovery.request_gaps(edit self, series: Series) {
+  claim every written in @messages {
+    (old @messages).has(written) or is_safe(written, series.sent)
+  }
+
+  claim every number: Number {
+    @answers(number) == (old self).answers(number)
+      and @gives_up(number) == (old self).gives_up(number)
+  }
+
   var gaps = series.received.gaps(), highest: Highest = series.sent.highest
   gaps.remove_all(series.requested)
   for gap in gaps.spans() {

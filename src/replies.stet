@@ -13,7 +13,7 @@ spec fn is_sound(reply: Reply, sent: Counter) -> Bool {
   }
 }
 
-spec fn covers(reply: Reply, number: Int) -> Bool {
+pub spec fn covers(reply: Reply, number: Int) -> Bool {
   match reply {
     :resend(original) => original.number == number
     :skip(run) => run.first <= number <= run.last
@@ -25,15 +25,21 @@ spec fn covers(reply: Reply, number: Int) -> Bool {
 pub fn answer(sent: Counter, wanted: [Number]) -> List<Reply> {
   claim every reply in result { is_sound(reply, sent) }
   claim every number in wanted {
-    if sent.resendable(number) is not none or sent.may_skip(number) {
+    if sent.can_answer(number) {
       any reply in result { covers(reply, number) }
+    }
+  }
+
+  claim every reply in result {
+    every number: Number {
+      if covers(reply, number) { wanted.has(number) }
     }
   }
 
   var replies = List<Reply>()
   for at, number in wanted {
     invariant every done in wanted[..at] {
-      if sent.resendable(done) is not none or sent.may_skip(done) {
+      if sent.can_answer(done) {
         any reply in replies { covers(reply, done) }
       }
     }
