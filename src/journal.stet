@@ -60,9 +60,13 @@ fn parse_entry(line: Int, text: [u8]) -> Entry {
   Entry { line, sender: :warehouse, reading: :unmarked }
 }
 
+pub spec fn is_sent_line(line: [u8], sent: Message) -> Bool {
+  line.starts_with("> ") and message.spells(line[2..], sent)
+}
+
 // The line that records a message from the warehouse.
 pub fn sent_line(sent: Message) -> Text {
-  claim result.starts_with("> ") and message.spells(result.bytes[2..], sent)
+  claim is_sent_line(result, sent)
 
   "{Side.warehouse.mark} {sent.encode()}"
 }

@@ -2,6 +2,7 @@
 import printf
 import ./declarations { Listing }
 import ./journal
+import ./message { Message }
 import ./numbers { Span }
 import ./recovery { Undone }
 import ./resolve { Resolution }
@@ -19,9 +20,32 @@ pub fn render(resolution: Resolution) -> Text {
   ].join("\n")
 }
 
+spec fn joined(lines: [Text]) -> [u8] { lines.flat_map(line => line.bytes + "\n") }
+
+spec fn are_lines_of(lines: [Text], messages: [Message]) -> Bool {
+  lines.size == messages.size
+    and every at, line in lines { journal.is_sent_line(line, messages[at]) }
+}
+
+// The file is a line for each message, in order, and nothing else.
+pub spec fn is_file_of(file: [u8], messages: [Message]) -> Bool {
+  any lines: List<Text> { are_lines_of(lines, messages) and file == joined(lines) }
+}
+
 // Unlike the report, this has each message's exact bytes.
 pub fn recovery_file(resolution: Resolution) -> Text {
-  resolution.recovery.messages.map(sent => journal.sent_line(sent) + "\n").join("")
+  claim is_file_of(result, resolution.recovery.messages)
+
+  lines = resolution.recovery.messages.map(journal.sent_line)
+  var file = ""
+  for at, line in lines {
+    invariant file.bytes == joined(lines[..at])
+
+    file.add("{line}\n")
+  }
+
+  prove are_lines_of(lines, resolution.recovery.messages)
+  file
 }
 
 fn listing_line(listing: Listing) -> Text {
