@@ -11,6 +11,12 @@ pub type Reading = intact(Message) | damaged(Damage) | unmarked
 // A line with no mark counts as the warehouse's, since it may have been a declaration.
 pub data Entry { line: Int, sender: Side, reading: Reading }
 
+pub spec fn is_in_order(entries: [Entry]) -> Bool {
+  every later in 0..entries.size {
+    every earlier in 0..later { entries[earlier].line < entries[later].line }
+  }
+}
+
 spec fn lines_of(journal: [u8]) -> [[u8]] {
   (journal.strip_prefix("\u{feff}") else journal).parts('\n')
 }
@@ -29,6 +35,8 @@ pub fn parse(journal: [u8]) -> List<Entry> {
   spec lines = lines_of(journal)
   claim result.map(entry => entry.line)
     == range_list(1, lines.size + 1).filter(line => not is_ignored(lines[line - 1].trim()))
+
+  claim is_in_order(result)
 
   // Rule 5: so a line with the wrong length or checksum gives an entry with no message.
   claim every entry in result {

@@ -1,7 +1,9 @@
 // Finds the agreed resets. One side proposes a reset by its logon, and the other agrees by its own.
 // Each side's new count begins at its own logon, so messages that cross on the link are in
 // different series.
-import ./journal { Entry, Side }
+import ./journal { Entry, Side, is_in_order }
+
+part proofs/resets
 
 // `at` is the proposal's position in its series, and `lines` counts the proposer's lines since,
 // itself included.
@@ -28,17 +30,120 @@ fn is_reset(entry: Entry) -> Bool {
   entry.reading is :intact(message) and message.kind is :reset and not message.is_duplicate
 }
 
-// Returns the entries of each series. There's always at least one.
+spec fn sent_by(entries: [Entry], side: Side) -> [Entry] {
+  entries.filter(entry => entry.sender == side)
+}
+
+spec fn is_reset_logon(entry: Entry) -> Bool {
+  entry.reading is :intact(message) and message.kind == :reset and not message.is_duplicate
+}
+
+// `exchange` begins with a proposal, and nothing after it has refused it, agreed to it or given it
+// up.
+spec fn is_open(exchange: [Entry]) -> Bool {
+  last = exchange.last() else return false
+  if exchange.size == 1 { return is_reset_logon(last) }
+  is_open(exchange[..exchange.size - 1])
+    and if last.reading is :intact(message) {
+      if last.sender == exchange[0].sender {
+        not message.is_duplicate
+          and message.kind != :logon
+          and message.number == sent_by(exchange, last.sender).size
+      } else {
+        message.is_duplicate or message.kind is not :logon | :logout | :reset
+      }
+    }
+}
+
+// One side's proposal at `from` was still open when the other side agreed to it at `to`. The series
+// begins with what the proposer had sent since, and then that agreement.
+spec fn begins_at(series: [Entry], entries: [Entry], from: Int, to: Int) -> Bool {
+  opaque
+  0 <= from < to < entries.size
+    and is_open(entries[from..to])
+    and is_reset_logon(entries[to])
+    and entries[to].sender != entries[from].sender
+    and (sent_by(entries[from..to], entries[from].sender) + [entries[to]]).is_prefix_of(series)
+}
+
+pub spec fn begins_with_agreed_reset(series: [Entry], entries: [Entry]) -> Bool {
+  opaque
+  any to in 0..entries.size {
+    any from in 0..to { begins_at(series, entries, from, to) }
+  }
+}
+
+// Moves what the proposer has sent since its proposal out of the old series, and returns it.
+fn Proposal.take_early(self, edit series: List<Entry>) -> List<Entry> {
+  proved require 0 <= @at <= series.size
+  claim result == sent_by((old series)[@at..], @proposer)
+  claim if is_in_order(old series) { is_in_order(series) and is_in_order(result) }
+  claim (old series)[..@at].is_prefix_of(series)
+  claim every side: Side {
+    sent_by(series, side) + sent_by(result, side) == sent_by(old series, side)
+  } by {
+    sides_separate((old series)[@at..], @proposer, side)
+  }
+
+  since = series.split_off(@at)
+  series.append(since.filter(crossing => crossing.sender != @proposer))
+  since.filter(early => early.sender == @proposer)
+}
+
+// Returns the entries of each series.
 pub fn split(take entries: List<Entry>) -> List<List<Entry>> {
+  claim result.size >= 1
+
+  // No entry is lost or repeated, and each side's stay in order.
+  claim every side: Side {
+    sent_by(result.flat_map(series => series), side) == sent_by(old entries, side)
+  }
+
+  claim if is_in_order(old entries) {
+    every series in result { is_in_order(series) }
+  }
+
+  // Rule 4: counting starts again only where both sides agreed to it.
+  claim every at in 1..result.size { begins_with_agreed_reset(result[at], old entries) }
+
+  spec all = entries
   var closed = List<List<Entry>>(), current = List<Entry>(), open: Proposal? = none
-  for entry in take entries {
+  for at, entry in take entries {
+    invariant every side: Side {
+      sent_by(closed.flat_map(series => series), side) + sent_by(current, side)
+        == sent_by(all[..at], side)
+    }
+
+    invariant if open is some(proposal) {
+      0 <= proposal.at < current.size
+        and current.size - proposal.at <= at
+        and current[proposal.at..] == all[at - (current.size - proposal.at)..at]
+        and is_open(current[proposal.at..])
+        and proposal.proposer == current[proposal.at].sender
+        and proposal.lines == sent_by(current[proposal.at..], proposal.proposer).size
+    }
+
+    invariant if is_in_order(all) {
+      is_in_order(current) and every series in closed { is_in_order(series) }
+    }
+
+    invariant every kept in current { all[..at].has(kept) }
+    invariant every done in 1..closed.size { begins_with_agreed_reset(closed[done], all) }
+    invariant if closed.size > 0 {
+      begins_with_agreed_reset(current[..open?.at else current.size], all)
+    }
+
+    spec settled = current[..open?.at else current.size]
     if open is some(proposal) {
       match proposal.response(entry) {
         :agrees => {
-          since = current.split_off(proposal.at)
-          current.append(since.filter(crossing => crossing.sender != proposal.proposer))
+          spec from = at - (current.size - proposal.at)
+          early = proposal.take_early(edit current)
+          proof stays_agreed(settled, current, all)
           if not current.is_empty() { closed.push(current) }
-          current = since.filter(early => early.sender == proposal.proposer) + [entry]
+          current = early + [entry]
+          prove begins_at(current, all, from, at)
+          prove begins_with_agreed_reset(current, all)
           open = none
           continue
         }
@@ -51,8 +156,10 @@ pub fn split(take entries: List<Entry>) -> List<List<Entry>> {
 
     if is_reset(entry) { open = Proposal { proposer: entry.sender, at: current.size } }
     current.push(entry)
+    proof stays_agreed(settled, current[..open?.at else current.size], all)
   }
 
+  proof stays_agreed(current[..open?.at else current.size], current, all)
   closed.push(current)
   closed
 }
