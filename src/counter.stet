@@ -1,6 +1,8 @@
 // One side's numbering, from 1 until the next agreed reset.
 import sorted { SortedMap }
 import ./faults { Problem }
+import ./journal { Entry, Side }
+import ./meaning
 import ./message { Message, Number, max_number }
 import ./numbers { NumberSet, Span }
 
@@ -25,7 +27,28 @@ pub type Counter {
 
 pub type Verdict = new | repeat | refused(Problem)
 
-pub fn Counter.new() -> Counter { Counter {} }
+// The counter has just what these entries say of that side.
+pub spec fn Counter.reflects(self, entries: [Entry], side: Side) -> Bool {
+  @highest == meaning.highest(entries, side) and every number: Number {
+    @originals.get(number) == meaning.original(entries, side, number)
+      and @is_business(number) == meaning.carried_business(entries, side, number)
+  }
+}
+
+// The verdict is the one that the rules give.
+pub spec fn Verdict.is_right(self, earlier: [Entry], entry: Entry) -> Bool {
+  match self {
+    :new => meaning.is_news(earlier, entry)
+    :repeat => meaning.refusal(earlier, entry) is none and not meaning.is_news(earlier, entry)
+    :refused(problem) => meaning.refusal(earlier, entry) == problem
+  }
+}
+
+pub fn Counter.new() -> Counter {
+  claim every side: Side { result.reflects([], side) }
+
+  Counter {}
+}
 
 fn Counter.judge(self, message: Message) -> Verdict {
   if not message.is_duplicate and message.number <= @highest {
@@ -39,7 +62,7 @@ fn Counter.judge(self, message: Message) -> Verdict {
   if original.contents == message.contents { :repeat } else { :refused(:changed(message.number)) }
 }
 
-pub fn Counter.count(edit self, message: Message) -> Verdict {
+pub fn Counter.count(edit self, message: Message, earlier: ProofOnly<List<Entry>>) -> Verdict {
   // An unmarked message is refused exactly when its number is old, and then it isn't recorded.
   claim if not message.is_duplicate { (result is :refused(_)) == (message.number <= old @highest) }
   claim if result is not :new {
@@ -60,6 +83,13 @@ pub fn Counter.count(edit self, message: Message) -> Verdict {
   claim if message.kind is :declaration(_) { @is_business(message.number) }
   claim every number: Number {
     if (old self).is_business(number) { @is_business(number) }
+  }
+
+  // It goes on reflecting the journal, whatever came before.
+  claim every entry: Entry {
+    if entry.reading == :intact(message) and (old self).reflects(earlier, entry.sender) {
+      @reflects(earlier + [entry], entry.sender) and result.is_right(earlier, entry)
+    }
   }
 
   verdict = @judge(message)

@@ -42,18 +42,17 @@ pub fn resolve(text: [u8]) -> Resolution {
 }
 
 fn follow_series(ordinal: Int, take entries: List<Entry>, edit register: Register) -> Series {
+  claim result.ordinal == ordinal and result.reflects(old entries)
+
   var series = Series.new(ordinal)
-  for entry in take entries {
-    match entry.reading {
-      :intact(message) => {
-        verdict = series.follow_message(entry.line, entry.sender, message)
-        match entry.sender {
-          :warehouse => register.note_sent(entry.line, ordinal, message, verdict)
-          :gateway => register.note_received(ordinal, message, verdict)
-        }
-      }
-      :damaged(damage) => series.follow_damage(entry.line, entry.sender, :damaged(damage))
-      :unmarked => series.follow_damage(entry.line, entry.sender, :unmarked)
+  for at, entry in take entries {
+    invariant series.ordinal == ordinal and series.reflects((old entries)[..at])
+
+    verdict = series.follow(entry, proof_only((old entries)[..at]))
+    :intact(message) = entry.reading else continue
+    match entry.sender {
+      :warehouse => register.note_sent(entry.line, ordinal, message, verdict)
+      :gateway => register.note_received(ordinal, message, verdict)
     }
   }
 

@@ -1,7 +1,8 @@
 // Both sides' numbering between two agreed resets. Reconnecting doesn't end a series.
 import ./counter { Counter, Verdict }
 import ./faults { Fault, Problem }
-import ./journal { Side }
+import ./journal { Entry, Side }
+import ./meaning
 import ./message { Message, Number }
 import ./numbers { NumberSet, Span }
 
@@ -25,7 +26,44 @@ pub type Series {
   pub readonly faults: List<Fault> = [],
 }
 
-pub fn Series.new(ordinal: Int) -> Series { Series { ordinal } }
+// Each entry that isn't believed has a fault on its line, which says why.
+pub spec fn reports_refusals(faults: [Fault], entries: [Entry]) -> Bool {
+  every at, entry in entries {
+    if meaning.refusal(entries[..at], entry) is some(problem) {
+      faults.has(Fault { line: entry.line, problem })
+    }
+  }
+}
+
+// The series has what these entries mean. So an entry that isn't believed moves neither counter,
+// and asks for and answers nothing.
+pub spec fn Series.reflects(self, entries: [Entry]) -> Bool {
+  @sent.reflects(entries, :warehouse)
+    and @received.reflects(entries, :gateway)
+    and (every number: Number { @wanted.holds(number) == meaning.is_wanted(entries, number) })
+    and (every side: Side { @resetting.has(side) == meaning.is_resetting(entries, side) })
+    and (@is_count_in_doubt or not meaning.ends_in_damage(entries))
+    and reports_refusals(@faults, entries)
+}
+
+pub fn Series.new(ordinal: Int) -> Series {
+  claim result.ordinal == ordinal and result.reflects([])
+
+  Series { ordinal }
+}
+
+// `earlier` is the entries that it has followed so far.
+pub fn Series.follow(edit self, entry: Entry, earlier: ProofOnly<List<Entry>>) -> Verdict {
+  proved require @reflects(earlier)
+  claim @ordinal == old @ordinal
+  claim @reflects(earlier + [entry]) and result.is_right(earlier, entry)
+
+  match entry.reading {
+    :intact(message) => @follow_message(entry.line, entry.sender, message, earlier)
+    :damaged(damage) => @follow_damage(entry.line, entry.sender, :damaged(damage))
+    :unmarked => @follow_damage(entry.line, entry.sender, :unmarked)
+  }
+}
 
 fn Series.report(edit self, line: Int, take problem: Problem) {
   @faults.push(Fault { line, problem })
@@ -34,15 +72,23 @@ fn Series.report(edit self, line: Int, take problem: Problem) {
 // Asking twice is harmless, so this is called whenever a request or its answer may have been lost.
 fn Series.forget_requests(edit self) { @requested = NumberSet.new() }
 
-pub fn Series.follow_damage(edit self, line: Int, sender: Side, take problem: Problem) {
+fn Series.follow_damage(edit self, line: Int, sender: Side, problem: Problem) -> Verdict {
   @report(line, problem)
   match sender {
     :warehouse => @is_count_in_doubt = true
     :gateway => @forget_requests()
   }
+
+  :refused(problem)
 }
 
-pub fn Series.follow_message(edit self, line: Int, sender: Side, message: Message) -> Verdict {
+fn Series.follow_message(
+  edit self,
+  line: Int,
+  sender: Side,
+  message: Message,
+  earlier: ProofOnly<List<Entry>>,
+) -> Verdict {
   // An old number with no duplicate mark is a fault on its line, and asks for and answers nothing.
   spec highest = if sender is :warehouse { (old @sent).highest } else { (old @received).highest }
   claim if not message.is_duplicate and message.number <= highest {
@@ -52,7 +98,7 @@ pub fn Series.follow_message(edit self, line: Int, sender: Side, message: Messag
   }
 
   edit counter = if sender is :warehouse { @sent } else { @received }
-  verdict = counter.count(message)
+  verdict = counter.count(message, earlier)
   if verdict is :refused(problem) {
     if problem is :unagreed_reset { @resetting.add(sender) }
     @report(line, problem)

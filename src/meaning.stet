@@ -1,0 +1,120 @@
+// What the entries of one series mean, by the rules in NOTES.md. This is only for claims. It keeps
+// no state and shares no logic with the code that it judges, so don't merge the two.
+//
+// Where a function takes `earlier`, that's the entries before `entry` in its series.
+import ./faults { Problem }
+import ./journal { Entry, Side }
+import ./message { Message, max_number }
+
+// The highest number that the side has used.
+pub spec fn highest(entries: [Entry], side: Side) -> Int {
+  claim 0 <= result <= max_number
+
+  entry = entries.last() else return 0
+  before = highest(entries[..entries.size - 1], side)
+  :intact(message) = entry.reading else return before
+  if entry.sender != side or (not message.is_duplicate and message.number <= before) {
+    return before
+  }
+
+  max(before, if message.kind is :gap_filler(last) { last } else { message.number })
+}
+
+// An old number with no duplicate mark.
+pub spec fn is_old(earlier: [Entry], entry: Entry) -> Bool {
+  entry.reading is :intact(message)
+    and not message.is_duplicate
+    and message.number <= highest(earlier, entry.sender)
+}
+
+// The first message that the side sent under this number, apart from gap fillers and old numbers.
+pub spec fn original(entries: [Entry], side: Side, number: Int) -> Message? {
+  entry = try entries.last()
+  earlier = entries[..entries.size - 1]
+  if original(earlier, side, number) is some(first) { return first }
+  :intact(message) = entry.reading else return none
+  if entry.sender != side or message.number != number or is_old(earlier, entry) { return none }
+  if message.kind is :gap_filler(_) { none } else { message }
+}
+
+// The original that this entry's number already had. A gap filler isn't a copy of anything.
+pub spec fn copied_from(earlier: [Entry], entry: Entry) -> Message? {
+  :intact(message) = entry.reading else return none
+  if message.kind is :gap_filler(_) {
+    none
+  } else {
+    original(earlier, entry.sender, message.number)
+  }
+}
+
+// Why the entry isn't believed, or none if it is.
+pub spec fn refusal(earlier: [Entry], entry: Entry) -> Problem? {
+  match entry.reading {
+    :unmarked => :unmarked
+    :damaged(damage) => :damaged(damage)
+    :intact(message) => if is_old(earlier, entry) {
+      if message.kind is :reset { :unagreed_reset } else { :old_number(message.number) }
+    } else if copied_from(earlier, entry) is some(first) and first.contents != message.contents {
+      :changed(message.number)
+    } else {
+      none
+    }
+  }
+}
+
+// It's believed, and doesn't just repeat an earlier message.
+pub spec fn is_news(earlier: [Entry], entry: Entry) -> Bool {
+  refusal(earlier, entry) is none and copied_from(earlier, entry) is none
+}
+
+// The side has sent something other than housekeeping under this number, believed or not.
+pub spec fn carried_business(entries: [Entry], side: Side, number: Int) -> Bool {
+  any entry in entries {
+    entry.sender == side
+      and entry.reading is :intact(message)
+      and message.number == number
+      and message.kind is :declaration(_) | :acknowledgement(_) | :other
+  }
+}
+
+// The gateway asked for this number after it was used, and the warehouse hasn't answered since.
+pub spec fn is_wanted(entries: [Entry], number: Int) -> Bool {
+  entry = entries.last() else return false
+  earlier = entries[..entries.size - 1]
+  if entry.reading is :intact(message) and refusal(earlier, entry) is none {
+    if entry.sender is :warehouse and message.covers(number) { return false }
+    if entry.sender is :gateway
+        and message.kind is :request(first, last)
+        and is_news(earlier, entry) {
+      if first <= number <= (last else number) and number <= highest(earlier, :warehouse) {
+        return true
+      }
+    }
+  }
+
+  is_wanted(earlier, number)
+}
+
+// The side proposed a reset that wasn't agreed, and hasn't sent a fresh number since.
+pub spec fn is_resetting(entries: [Entry], side: Side) -> Bool {
+  entry = entries.last() else return false
+  earlier = entries[..entries.size - 1]
+  if entry.sender == side and entry.reading is :intact(message) and not message.is_duplicate {
+    if not is_old(earlier, entry) { return false }
+    if message.kind is :reset { return true }
+  }
+
+  is_resetting(earlier, side)
+}
+
+// A line of the warehouse's is damaged, and it hasn't sent a fresh number since.
+pub spec fn ends_in_damage(entries: [Entry]) -> Bool {
+  entry = entries.last() else return false
+  earlier = entries[..entries.size - 1]
+  if entry.sender is :warehouse {
+    :intact(message) = entry.reading else return true
+    if not message.is_duplicate and not is_old(earlier, entry) { return false }
+  }
+
+  ends_in_damage(earlier)
+}
