@@ -2,10 +2,12 @@
 import ./declarations { Listing, Register }
 import ./faults { Fault }
 import ./journal { Entry }
+import ./meaning
 import ./numbers { Span }
 import ./recovery { Recovery }
 import ./resets
-import ./series { Series }
+import ./rules
+import ./series { Series, reports_refusals }
 
 pub data Resolution {
   series: Int,       // the series in force, counting from 1
@@ -18,9 +20,29 @@ pub data Resolution {
 }
 
 pub fn resolve(text: [u8]) -> Resolution {
+  // `resets.split` and `journal.parse` have their own claims.
+  spec all = resets.split(journal.parse(text))
+  spec in_force = all[all.size - 1]
+
+  // Rules 1, 2 and 3.
+  claim every written in result.recovery.messages {
+    rules.skips_only_housekeeping(written, in_force) and rules.reuses_no_number(written, in_force)
+  }
+
+  claim rules.answers_requests(result.recovery, in_force)
+
+  // Rules 4 and 5, in every series.
+  claim every entries in all { reports_refusals(result.faults, entries) }
+  claim result.series == all.size
+    and result.sent == meaning.highest(in_force, :warehouse)
+    and result.received == meaning.highest(in_force, :gateway)
+
   var current = Series.new(1), register = Register.new()
   var listings = List<Listing>(), faults = List<Fault>()
   for index, entries in take resets.split(journal.parse(text)) {
+    invariant index == 0 or (current.ordinal == index and current.reflects(all[index - 1]))
+    invariant every done in all[..index] { reports_refusals(faults, done) }
+
     current = follow_series(index + 1, entries, edit register)
     listings.append(declarations.unrecorded(current))
     faults.extend(current.faults)
