@@ -1,6 +1,7 @@
 // Which declarations got through. Unlike a number, a declaration outlives its series.
 import ./counter { Verdict }
 import ./faults { Fault }
+import ./meaning
 import ./message { Message, Number }
 import ./numbers { Span }
 import ./series { Series }
@@ -49,12 +50,61 @@ pub type Register {
   // The series of each acknowledgement for which no declaration had been recorded.
   unmatched: Map<Text, Int> = Map(),
   pub readonly faults: List<Fault> = [],
+  // The declarations and acknowledgements that it has noted.
+  pub readonly papers: ProofOnly<List<Message>> = proof_only([]),
+}
+  // It has every declaration, under its reference, and no others.
+  claim every sent in @papers {
+    if sent.kind is :declaration(reference) {
+      @by_contents.get(sent.contents) is some(declaration) and declaration.reference == reference
+    }
+  }
+  claim every contents, declaration in @by_contents {
+    any sent in @papers {
+      sent.contents == contents and sent.kind == :declaration(declaration.reference)
+    }
+  }
+  claim every contents, declaration in @by_contents {
+    @by_reference.get(declaration.reference) is some(named)
+      and (named is :several or named == :one(contents))
+  }
+  claim every reference, named in @by_reference {
+    match named {
+      :one(contents) =>
+        @by_contents.get(contents) is some(declaration) and declaration.reference == reference
+      :several => every contents: Text {
+        any sent in @papers {
+          sent.kind == :declaration(reference) and sent.contents != contents
+        }
+      }
+    }
+  }
+  // What it takes as acknowledged is what the gateway acknowledged.
+  claim every contents, declaration in @by_contents {
+    if declaration.is_acknowledged {
+      meaning.may_be_acknowledged(@papers, declaration.reference, contents)
+    } else {
+      not meaning.is_acknowledged(@papers, declaration.reference, contents)
+    }
+  }
+  claim every reference, _ in @unmatched {
+    any at, paper in @papers {
+      paper.kind == :acknowledgement(reference)
+        and every sent in @papers[..at] { sent.kind != :declaration(reference) }
+    }
+  }
+
+pub fn Register.new() -> Register {
+  claim result.papers == []
+
+  Register {}
 }
 
-pub fn Register.new() -> Register { Register {} }
-
 pub fn Register.note_sent(edit self, line: Int, series: Int, sent: Message, verdict: Verdict) {
+  claim @papers == if sent.kind is :declaration(_) { old @papers + [sent] } else { old @papers }
+
   :declaration(reference) = sent.kind else return
+  @papers = proof_only(@papers + [sent])
   if not @by_contents.has(sent.contents) {
     is_reused = @by_reference.has(reference)
     if is_reused {
@@ -84,13 +134,18 @@ pub fn Register.note_sent(edit self, line: Int, series: Int, sent: Message, verd
 }
 
 pub fn Register.note_received(edit self, series: Int, received: Message, verdict: Verdict) {
+  claim @papers
+    == if received.kind is :acknowledgement(_) and verdict is :new {
+      old @papers + [received]
+    } else {
+      old @papers
+    }
+
   :acknowledgement(reference) = received.kind else return
   if verdict is not :new { return }
+  @papers = proof_only(@papers + [received])
   match @by_reference.get(reference) {
-    some(:one(contents)) => {
-      edit declaration = @by_contents.get(contents) else panic("a reference names a declaration")
-      declaration.is_acknowledged = true
-    }
+    some(:one(contents)) => @by_contents[contents].is_acknowledged = true
     some(:several) => {}
     none => @unmatched[reference] = series
   }

@@ -118,3 +118,42 @@ pub spec fn ends_in_damage(entries: [Entry]) -> Bool {
 
   ends_in_damage(earlier)
 }
+
+// Every declaration that the warehouse sent, believed or not, and every acknowledgement from the
+// gateway that's believed and isn't a repeat, in order.
+pub spec fn paperwork(entries: [Entry]) -> [Message] {
+  entry = entries.last() else return []
+  earlier = entries[..entries.size - 1]
+  :intact(message) = entry.reading else return paperwork(earlier)
+  counts = match entry.sender {
+    :warehouse => message.kind is :declaration(_)
+    :gateway => message.kind is :acknowledgement(_) and is_news(earlier, entry)
+  }
+
+  if counts { paperwork(earlier) + [message] } else { paperwork(earlier) }
+}
+
+// `paper` is an acknowledgement that can only mean the declaration with these contents, since no
+// other had been sent under its reference.
+pub spec fn acknowledges(
+  paper: Message,
+  earlier: [Message],
+  reference: Text,
+  contents: Text,
+) -> Bool {
+  paper.kind == :acknowledgement(reference) and every sent in earlier {
+    if sent.kind == :declaration(reference) { sent.contents == contents }
+  }
+}
+
+pub spec fn may_be_acknowledged(papers: [Message], reference: Text, contents: Text) -> Bool {
+  any at, paper in papers { acknowledges(paper, papers[..at], reference, contents) }
+}
+
+// The acknowledgement came after the declaration, too.
+pub spec fn is_acknowledged(papers: [Message], reference: Text, contents: Text) -> Bool {
+  any at, paper in papers {
+    acknowledges(paper, papers[..at], reference, contents)
+      and any sent in papers[..at] { sent.kind == :declaration(reference) }
+  }
+}
