@@ -148,6 +148,10 @@ pub fn Counter.gaps(self) -> NumberSet {
 
 // The gaps, and the numbers that only a gap filler vouches for.
 pub fn Counter.without_originals(self) -> NumberSet {
+  claim every number: Number {
+    result.holds(number) == (number <= @highest and not @originals.has(number))
+  }
+
   var lacking = @numbers_used()
   for number, _ in @originals { lacking.remove(numbers.single(number)) }
   lacking

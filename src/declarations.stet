@@ -1,9 +1,11 @@
 // Which declarations got through. Unlike a number, a declaration outlives its series.
 import ./counter { Verdict }
 import ./faults { Fault }
+import ./journal { Entry }
 import ./meaning
 import ./message { Message, Number }
 import ./numbers { Span }
+import ./rules
 import ./series { Series }
 
 // In the order that a clerk needs them.
@@ -54,6 +56,7 @@ pub type Register {
   pub readonly papers: ProofOnly<List<Message>> = proof_only([]),
 }
   // It has every declaration, under its reference, and no others.
+  claim @by_contents.size == meaning.count_declarations(@papers)
   claim every sent in @papers {
     if sent.kind is :declaration(reference) {
       @by_contents.get(sent.contents) is some(declaration) and declaration.reference == reference
@@ -160,6 +163,9 @@ fn Declaration.standing(self, current: Series) -> Standing {
 }
 
 pub fn Register.list(self, current: Series) -> List<Listing> {
+  claim rules.lists_every_declaration(result, @papers)
+  claim rules.invents_no_acknowledgement(result, @papers)
+
   recorded = @by_contents.map((_, declaration) => Listing {
     standing: declaration.standing(current),
     reference: declaration.reference,
@@ -168,16 +174,27 @@ pub fn Register.list(self, current: Series) -> List<Listing> {
     shares_reference: @by_reference.get(declaration.reference) is some(:several),
   })
 
-  recorded + @unmatched.map((reference, series) => Listing {
+  unmatched = @unmatched.map((reference, series) => Listing {
     standing: :only_acknowledged,
     reference,
     series,
     place: :unknown,
   })
+
+  prove recorded.size == @by_contents.size
+  prove every line in recorded { rules.is_recorded(line) }
+  prove recorded.count(line => rules.is_recorded(line)) == recorded.size
+  prove unmatched.count(line => rules.is_recorded(line)) == 0
+  recorded + unmatched
 }
 
 // What the warehouse sent, or may have sent, that the journal can't show.
 pub fn unrecorded(series: Series) -> List<Listing> {
+  claim every line in result { line.reference is none and line.standing == :unrecorded }
+  claim every entries: List<Entry> {
+    if series.reflects(entries) { rules.lists_what_was_lost(result, entries, series.ordinal) }
+  }
+
   var places = series.sent.without_originals().spans().map(span => Place.at(span))
   if series.is_count_in_doubt { places.push(:after(series.sent.highest)) }
   places.map(place => Listing {

@@ -157,3 +157,14 @@ pub spec fn is_acknowledged(papers: [Message], reference: Text, contents: Text) 
       and any sent in papers[..at] { sent.kind == :declaration(reference) }
   }
 }
+
+// Declarations with the same contents count as one.
+pub spec fn count_declarations(papers: [Message]) -> Int {
+  last = papers.last() else return 0
+  earlier = papers[..papers.size - 1]
+  is_first = last.kind is :declaration(_) and every sent in earlier {
+    sent.kind is not :declaration(_) or sent.contents != last.contents
+  }
+
+  count_declarations(earlier) + if is_first { 1 } else { 0 }
+}

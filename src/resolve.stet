@@ -37,11 +37,22 @@ pub fn resolve(text: [u8]) -> Resolution {
     and result.sent == meaning.highest(in_force, :warehouse)
     and result.received == meaning.highest(in_force, :gateway)
 
+  // Rule 6.
+  spec papers = all.flat_map(entries => meaning.paperwork(entries))
+  claim rules.lists_every_declaration(result.declarations, papers)
+  claim rules.invents_no_acknowledgement(result.declarations, papers)
+  claim every index, entries in all {
+    rules.lists_what_was_lost(result.declarations, entries, index + 1)
+  }
+
   var current = Series.new(1), register = Register.new()
   var listings = List<Listing>(), faults = List<Fault>()
   for index, entries in take resets.split(journal.parse(text)) {
     invariant index == 0 or (current.ordinal == index and current.reflects(all[index - 1]))
     invariant every done in all[..index] { reports_refusals(faults, done) }
+    invariant register.papers == all[..index].flat_map(done => meaning.paperwork(done))
+    invariant every line in listings { line.reference is none and line.standing == :unrecorded }
+    invariant every at, done in all[..index] { rules.lists_what_was_lost(listings, done, at + 1) }
 
     current = follow_series(index + 1, entries, edit register)
     listings.append(declarations.unrecorded(current))
@@ -65,10 +76,12 @@ pub fn resolve(text: [u8]) -> Resolution {
 
 fn follow_series(ordinal: Int, take entries: List<Entry>, edit register: Register) -> Series {
   claim result.ordinal == ordinal and result.reflects(old entries)
+  claim register.papers == (old register).papers + meaning.paperwork(old entries)
 
   var series = Series.new(ordinal)
   for at, entry in take entries {
     invariant series.ordinal == ordinal and series.reflects((old entries)[..at])
+    invariant register.papers == (old register).papers + meaning.paperwork((old entries)[..at])
 
     verdict = series.follow(entry, proof_only((old entries)[..at]))
     :intact(message) = entry.reading else continue

@@ -1,5 +1,6 @@
 // The rules in NOTES.md, as statements about a journal's entries and what's made of them. This is
 // only for claims. `resolve.resolve` claims each of them.
+import ./declarations { Listing }
 import ./journal { Entry }
 import ./meaning
 import ./message { Message, Number }
@@ -48,4 +49,64 @@ pub spec fn answers_requests(recovery: Recovery, entries: [Entry]) -> Bool {
       not recovery.answers(number) and not recovery.gives_up(number)
     }
   }
+}
+
+// The line is for a declaration that the journal has a copy of.
+pub spec fn is_recorded(line: Listing) -> Bool {
+  line.reference is not none and line.place is :at(_)
+}
+
+// The line has the declaration's reference, and says truly whether it's been acknowledged. Between
+// the two conditions is an acknowledgement that came before any intact copy.
+pub spec fn shows(line: Listing, sent: Message, papers: [Message]) -> Bool {
+  sent.kind is :declaration(reference)
+    and is_recorded(line)
+    and line.reference == reference
+    and if line.standing.status is :acknowledged {
+      meaning.may_be_acknowledged(papers, reference, sent.contents)
+    } else {
+      not meaning.is_acknowledged(papers, reference, sent.contents)
+    }
+}
+
+// Rule 6. Each declaration has a line of its own.
+pub spec fn lists_every_declaration(list: [Listing], papers: [Message]) -> Bool {
+  list.count(line => is_recorded(line)) == meaning.count_declarations(papers)
+    and every sent in papers {
+      if sent.kind is :declaration(_) {
+        any line in list { shows(line, sent, papers) }
+      }
+    }
+}
+
+// Rule 6. No line says "acknowledged" without a believed acknowledgement of its reference.
+pub spec fn invents_no_acknowledgement(list: [Listing], papers: [Message]) -> Bool {
+  every line in list {
+    if line.standing.status is :acknowledged {
+      any paper in papers {
+        paper.kind is :acknowledgement(reference) and line.reference == reference
+      }
+    }
+  }
+}
+
+spec fn is_missing_from(line: Listing, series: Int) -> Bool {
+  line.standing.status is :missing and line.series == series
+}
+
+// Rule 6, for a declaration whose line was lost or damaged: the place where it may be is listed.
+pub spec fn lists_what_was_lost(list: [Listing], entries: [Entry], series: Int) -> Bool {
+  highest = meaning.highest(entries, :warehouse)
+  (every number in 1..=highest {
+    if meaning.original(entries, :warehouse, number) is none {
+      any line in list {
+        is_missing_from(line, series) and line.place is :at(span) and span.holds(number)
+      }
+    }
+  })
+    and if meaning.ends_in_damage(entries) {
+      any line in list {
+        is_missing_from(line, series) and line.place is :after(number) and number == highest
+      }
+    }
 }
