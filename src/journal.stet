@@ -78,3 +78,11 @@ pub fn sent_line(sent: Message) -> Text {
 
   "{Side.warehouse.mark} {sent.encode()}"
 }
+
+// True if the text has a message that recovery messages never include, such as a logon.
+pub fn is_more_than_recovery(text: [u8]) -> Bool {
+  parse(text).any(entry => {
+    :intact(recorded) = entry.reading else return false
+    entry.sender is :gateway or not (recorded.is_duplicate or recorded.kind is :request(_, _))
+  })
+}

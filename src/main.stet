@@ -5,6 +5,7 @@ must only panic explicitly
 
 import cli
 import io
+import ./journal
 import ./report
 import ./resolve
 
@@ -27,7 +28,28 @@ fn stop(outcome: Outcome, error: io.Error) -> u8 {
   io.report(outcome.exit_code, "resend-resolver: {error}")
 }
 
+// A journal begins with a logon, so its start is enough to know it by.
+const sample_size = 65_536
+
+// A journal that's piped in can't be traced to its file, so this goes by what the file holds.
+fn holds_a_journal(path: Path) -> Bool {
+  stat = io.stat(path) else return false
+  if stat.kind is not :file { return false }
+  start =
+    io.open(path).read_exact(0, min(stat.size, sample_size)) else fail io.error(path, :changed)
+  journal.is_more_than_recovery(start)
+}
+
 fn main() -> u8 {
+  // Rule 7: it writes only one file, once it has found that it's not this journal or any other.
+  claim never uses files except [files.read, io.save_or_print]
+  claim io.save_or_print.calls.size <= 1
+  claim before io.save_or_print(out, _) {
+    (any io.is_same_file(checked, source) returned is_same {
+      not is_same and out == checked and any io.reader(opened) returned _ { opened == source }
+    }) and any holds_a_journal(checked) returned is_journal { not is_journal and out == checked }
+  }
+
   options = cli.read<Options>("resend-resolver") catch e { return cli.report(e) }
   if options.out is some(out) {
     is_journal = io.is_same_file(out.path(), options.journal.path()) catch e {
@@ -37,10 +59,15 @@ fn main() -> u8 {
     if is_journal {
       return cli.report(cli.invalid("resend-resolver", "--out is the journal"))
     }
+
+    is_occupied = holds_a_journal(out.path()) catch e { return stop(:cannot_start, e) }
+    if is_occupied {
+      return cli.report(cli.invalid("resend-resolver", "--out holds a journal"))
+    }
   }
 
-  journal = io.reader(options.journal.path()).read_all() catch e { return stop(:cannot_start, e) }
-  resolution = resolve.resolve(journal)
+  text = io.reader(options.journal.path()).read_all() catch e { return stop(:cannot_start, e) }
+  resolution = resolve.resolve(text)
   if options.out is some(out) {
     io.save_or_print(out.path(), add => add(report.recovery_file(resolution))) catch e {
       return stop(:output_lost, e)

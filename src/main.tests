@@ -74,6 +74,25 @@ test "the journal is never overwritten" with scenarios {
   })
 }
 
+test "the journal isn't overwritten when the operands are swapped" with scenarios {
+  // Some journals have lines from only one side.
+  text = each(example, journal_of("> 1 LOGON"), journal_of("< 2 dup NOTICE"))
+  with_journal(text, () => {
+    write_file("out", journal_of("> 5 dup GAPFILL TO=6"))
+    result = run_command("out --out journal")
+    expect result.exit_code == 2 and result.stderr.contains("--out holds a journal")
+    expect read_file("journal") == text
+  })
+}
+
+test "a file that isn't a journal is replaced" with scenarios {
+  with_journal(journal_of("> 1 LOGON, < 1 RESEND FROM=1"), () => {
+    write_file("out", each("", "notes\n", "< ?\n", journal_of("> 2 dup NOTICE, > 3 RESEND FROM=1")))
+    expect run_command("journal --out out").exit_code == 0
+    expect read_file("out") == journal_of("> 1 dup GAPFILL TO=1")
+  })
+}
+
 test "whatever fails, the saved messages are whole or absent" with scenarios {
   with_journal(example, () => check_all_or_nothing("journal --out out"))
 }

@@ -30,6 +30,20 @@ expect_text damaged HEARTBEAT
 cat damaged | expect_exit 1 "$PROGRAM" /dev/stdin
 expect_text out 'line 1: damaged message'
 
+ln damaged hard-link
+expect_exit 2 "$PROGRAM" damaged --out hard-link
+expect_text err '--out is the journal'
+
+echo '> LEN=21|SEQ=2|TYPE=HEARTBEAT|SUM=9f507da8|' > piped
+cat piped | expect_exit 2 "$PROGRAM" /dev/stdin --out piped
+expect_text err '--out holds a journal'
+expect_text piped HEARTBEAT
+
+# Looking at what --out holds mustn't read from a stream.
+expect_exit 1 "$PROGRAM" piped --out /dev/stdout
+expect_text out 'warehouse has reached 2'
+"$PROGRAM" piped --out /dev/stdout | grep -F 'warehouse has reached 2' > /dev/null
+
 expect_exit 2 "$PROGRAM" missing
 expect_text err 'no such file or folder'
 
