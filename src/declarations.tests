@@ -66,3 +66,12 @@ test "an acknowledgement isn't matched to a reference that two declarations shar
   expect resolve.resolve(journal_of("{sent}, {other}")).faults
     == [Fault { line: 4, problem: :reused_reference("A") }]
 }
+
+test "a declaration may have been joined to a line of the gateway's that was cut short" {
+  torn = each(journal_of("< 3 HEARTBEAT").trim(), "< LEN=21|SE")
+  result = resolve.resolve(journal_of("> 1 LOGON, < 2 LOGON") + torn + journal_of("> 2 {a}"))
+  expect result.declarations.map(row => (row.standing, row.place)) == [(:unrecorded, :after(1))]
+
+  // A request for the gateway's number 1 would take the declaration's number.
+  expect result.recovery.messages == []
+}

@@ -25,7 +25,9 @@ spec fn is_ignored(text: [u8]) -> Bool { text.size == 0 or text[0] == '#' }
 
 // The entry has the line's sender, and it has a message only if the line spells that message.
 spec fn is_read_from(entry: Entry, text: [u8]) -> Bool {
-  (entry.sender is :gateway) == text.starts_with("<")
+  may_hide_sent = entry.reading is :damaged(_)
+    and any part in text.parts('>') { part.trim_start().starts_with("LEN=") }
+  (entry.sender is :gateway) == (text.starts_with("<") and not may_hide_sent)
     and (entry.reading is :unmarked) == not (text.starts_with("<") or text.starts_with(">"))
     and if entry.reading is :intact(read) { message.spells(text[1..].trim_start(), read) }
 }
@@ -59,7 +61,13 @@ fn parse_entry(line: Int, text: [u8]) -> Entry {
   for sender in Side.all {
     framed = text.strip_prefix(sender.mark) else continue
     decoded = message.decode(framed.trim_start()) catch damage {
-      return Entry { line, sender, reading: :damaged(damage) }
+      // If a line break was lost, a message of the warehouse's may follow one of the gateway's.
+      has_sent = text.split('>').any(part => part.trim_start().starts_with("LEN="))
+      return Entry {
+        line,
+        sender: if has_sent { :warehouse } else { sender },
+        reading: :damaged(damage),
+      }
     }
 
     return Entry { line, sender, reading: :intact(decoded) }
