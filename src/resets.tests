@@ -1,4 +1,4 @@
-import ./helpers { journal_of }
+import ./helpers { journal_of, line_of }
 import ./journal
 
 // The line numbers in each series, when the shorthand follows two ordinary logons.
@@ -35,4 +35,98 @@ test "a duplicate or a damaged line agrees to nothing" {
 
 test "a journal may begin with a reset, or be empty" {
   expect split(journal.parse(journal_of(each("{ours}, {theirs}", "")))).size == 1
+}
+
+// The claims rule out a reset that wasn't agreed. This model, which is written from NOTES.md, also
+// shows that each one that was agreed counts.
+table Sent    | number: Int | shorthand: Str {
+  reset       | 1           | "LOGON RESET=Y"
+  reset_again | 1           | "dup LOGON RESET=Y"
+  logon       | 2           | "LOGON"
+  logon_again | 2           | "dup LOGON"
+  logout      | 2           | "LOGOUT"
+  request     | 2           | "RESEND FROM=1"
+  notice      | 3           | "NOTICE"
+  damaged     | 0           | ""
+}
+
+data Line { sender: Side, sent: Sent }
+
+fn Line.entry(self) -> Entry {
+  shorthand = if @sent is :damaged { "?" } else { "{@sent.number} {@sent.shorthand}" }
+  journal.parse(line_of("{@sender.mark} {shorthand}"))[0]
+}
+
+// Where the other side agrees to the proposal at `from`, if it does.
+fn agreement_to(lines: [Line], from: Int) -> Int? {
+  var count = 1
+  for at in from + 1..lines.size {
+    sent = lines[at].sent
+    if lines[at].sender == lines[from].sender {
+      count += 1
+      goes_on = sent is :logout | :request | :notice and sent.number == count
+      if not goes_on and sent is not :damaged { return none }
+    } else if sent is :reset {
+      return at
+    } else if sent is :logon | :logout {
+      return none
+    }
+  }
+
+  none
+}
+
+// A line's series is the number of agreed resets that its sender has logged on for by then.
+fn model_series(lines: [Line]) -> List<List<Int>> {
+  var logons = List<Int>()
+  for from, line in lines {
+    if line.sent is :reset and not logons.has(from) and agreement_to(lines, from) is some(to) {
+      logons.extend([from, to])
+    }
+  }
+
+  var all = List.filled(logons.size / 2 + 1, List<Int>())
+  for at, line in lines {
+    all[logons.count(logon => logon <= at and lines[logon].sender == line.sender)].push(at)
+  }
+
+  if all.size > 1 and all[0].is_empty() { _ = all.remove(0) }
+  all
+}
+
+fn expect_model(lines: [Line], take entries: List<Entry>) {
+  for at in 0..entries.size { entries[at].line = at }
+  expect split(entries).map(series => series.map(entry => entry.line)) == model_series(lines)
+}
+
+test "every proposal and three more lines are split as the model says" {
+  choices = Side.all.flat_map(sender => Sent.all.map(sent => Line { sender, sent }))
+  entries = choices.map(line => line.entry())
+  proposal = Line { sender: each(Side.all), sent: :reset }
+  first = proposal.entry()
+  for a in 0..choices.size {
+    for b in 0..choices.size {
+      for c in 0..choices.size {
+        expect_model(
+          [proposal, choices[a], choices[b], choices[c]],
+          [first, entries[a], entries[b], entries[c]],
+        )
+      }
+    }
+  }
+}
+
+// Each proposal is followed by a few lines and an answer, so that a journal has many resets.
+data Attempt { proposer: Side, between: (Line?, Line?), answerer: Side }
+
+test "journals with many resets are split as the model says" (attempts: List<Attempt>) {
+  var lines = List<Line>()
+  for attempt in attempts {
+    lines.push(Line { sender: attempt.proposer, sent: :reset })
+    if attempt.between.0 is some(line) { lines.push(line) }
+    if attempt.between.1 is some(line) { lines.push(line) }
+    lines.push(Line { sender: attempt.answerer, sent: :reset })
+  }
+
+  expect_model(lines, lines.map(line => line.entry()))
 }
