@@ -75,3 +75,19 @@ test "a declaration may have been joined to a line of the gateway's that was cut
   // A request for the gateway's number 1 would take the declaration's number.
   expect result.recovery.messages == []
 }
+
+test "a gap filler skips a declaration anywhere in its range" {
+  expect standings("{sent}, > 3 HEARTBEAT, > {each(1, 2)} dup GAPFILL TO={each(2, 3)}")
+    == "A skipped"
+}
+
+test "a declaration that's filed twice can be delivered under either number" {
+  twice = "{sent}, > 3 {a}"
+  number = each(2, 3)
+  expect standings("{twice}, < 2 RESEND FROM={number} TO={number}") == "A wanted"
+  expect standings("{twice}, > {number} dup GAPFILL TO={number}") == "A awaited"
+  expect standings("{twice}, > 2 dup GAPFILL TO=3") == "A skipped"
+
+  // A resend isn't another filing.
+  expect list_for("{twice}, > 2 dup {a}").map(row => row.place) == [:at(numbers.single(3))]
+}

@@ -159,3 +159,36 @@ test "a reset that's still unanswered is explained" with scenarios {
       """)
   })
 }
+
+test "each thing that needs a clerk is enough for exit code 1" with scenarios {
+  fault = "> 1 LOGON, > 1 HEARTBEAT"
+  missing = "> 1 DECLARATION REF=A, > 1 LOGON RESET=Y, < 1 LOGON RESET=Y"
+  undone = "> 1 LOGON, < 2 LOGOUT"
+  with_journal(journal_of(each(fault, missing, undone)), () => {
+    expect run_command("journal").exit_code == 1
+  })
+}
+
+test "nothing is cut from a long report, or from the saved messages" with scenarios {
+  // Each declaration is followed by a damaged line, and then the gateway asks for everything.
+  var text = "", resends = "", listed = "", undone = "", faults = ""
+  for index in 0..30 {
+    number = 2 * index + 1
+    reference = "27GB-LEITH-BOND-{"0".repeat(40)}-{index}"
+    text += journal_of(
+      "> {number} DECLARATION REF={reference}, > ?, > {number + 1} dup GAPFILL TO={number + 1}"
+    )
+    resends += journal_of("> {number} dup DECLARATION REF={reference}")
+    listed += "  outstanding   {reference}  series 1, number {number}: the gateway has asked for it again\n"
+    undone += "  the gateway wants {number + 1}, which can't be resent or safely skipped\n"
+    faults += "  line {3 * index + 2}: damaged message: it doesn't end with a SUM field\n"
+  }
+
+  with_journal(text + journal_of("< 1 RESEND FROM=1"), () => {
+    printed = resends.lines().map(line => "  {line}\n").join("")
+    expect run_command("journal --out out").stdout.ends_with(
+      "{listed}\nRecovery messages:\n{printed}\nLeft undone:\n{undone}\nFaults:\n{faults}"
+    )
+    expect read_file("out") == resends
+  })
+}

@@ -37,6 +37,12 @@ test "a message that breaks the format is refused" {
   expect read("SEQ=5|TYPE=GAPFILL|TO=4|") fails :backward_range
 }
 
+test "the protocol's own tags can't be used again, but another's value may be empty" {
+  tag = each("LEN", "SEQ", "DUP", "SUM")
+  expect read("SEQ=1|TYPE=NOTICE|{tag}=1|") fails :bad_field(_)
+  expect kind_of("TYPE=DECLARATION|NOTE=|REF=A=B|") == :declaration("A=B")
+}
+
 test "a declaration reads back as it was written" (
   number: Number,
   is_duplicate: Bool,

@@ -139,3 +139,34 @@ test "nothing is sent while a side may be counting from 1" {
   resumed = if side == ">" { "> 7 HEARTBEAT" } else { "< 3 HEARTBEAT" }
   expect_recovery("{proposed}, {resumed}", "> 6 dup GAPFILL TO=6")
 }
+
+test "answers are in order of number, whatever order the journal has them in" {
+  expect_recovery(
+    "> 4 NOTICE, > 3 dup HEARTBEAT, > 1 dup NOTICE, > 2 dup HEARTBEAT, < 1 RESEND FROM=1",
+    "> 1 dup NOTICE, > 2 dup GAPFILL TO=3, > 4 dup NOTICE",
+  )
+}
+
+test "a request for part of a gap leaves the rest to be requested" {
+  expect_recovery(
+    "{day}, < 5 LOGON, > 7 RESEND FROM=3 TO=3",
+    "> 8 RESEND FROM=2 TO=2, > 9 RESEND FROM=4 TO=4",
+  )
+}
+
+test "a gap isn't requested again just because the gateway asks for something else" {
+  expect_recovery("{asked}, < 5 RESEND FROM=6 TO=6", "> 6 dup GAPFILL TO=6")
+}
+
+test "either side's logout holds back every request, but a copy of an old one doesn't" {
+  gaps = "{day}, < 3 HEARTBEAT, < 5 HEARTBEAT"
+  expect_recovery("{gaps}, {each("> 7", "< 6")} LOGOUT", "", [
+    :not_requested(span(2, 2), :logged_out),
+    :not_requested(span(4, 4), :logged_out),
+  ])
+  expect_recovery("{gaps}, < 2 dup LOGOUT", "> 7 RESEND FROM=4 TO=4")
+}
+
+test "a reset's logon connects like any other" {
+  expect_recovery("> 1 LOGOUT, < 1 LOGON RESET=Y, < 3 HEARTBEAT", "> 2 RESEND FROM=2 TO=2")
+}

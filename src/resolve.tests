@@ -59,3 +59,13 @@ test "a reset that isn't agreed restarts nothing" {
   expect (result.series, result.sent, result.received) == (1, 8, 10)
   expect result.faults.map(fault => fault.problem) == [:unagreed_reset, :old_number(2)]
 }
+
+test "the gateway's gap filler may skip only housekeeping too" {
+  expect faults_in("< 1 LOGON, < 2 ACK REF=A, < 1 dup GAPFILL TO=2") == [(3, :skips_business(2))]
+}
+
+test "an open request may begin at the next number, but no later" {
+  expect faults_in("> 1 LOGON, < 1 RESEND FROM=2") == []
+  expect faults_in("> 1 LOGON, < 1 RESEND FROM=3") == [(2, :never_sent(1))]
+  expect faults_in("> 1 LOGON, < 1 RESEND FROM=2 TO=2") == [(2, :never_sent(1))]
+}
