@@ -123,7 +123,7 @@ pub spec fn Message.covers(self, number: Int) -> Bool {
 }
 
 // It's marked as a duplicate because its number has been used before.
-pub inline fn gap_filler(first: Number, last: Number) -> Message {
+pub fn gap_filler(first: Number, last: Number) -> Message {
   require first <= last
 
   proof gap_filler_fields(last)
@@ -181,7 +181,6 @@ fn split_fields(contents: Str) -> List<Field> {
   claim if succeeds { not contents.starts_with("DUP=Y|") }
 
   joined = contents.strip_suffix("|") else fail Damage.not_fields
-  proof parts_join(joined, '|', "")
   var fields = List<Field>()
   for part in joined.split('|') {
     (tag, some(value)) = part.cut('=') else fail Damage.not_fields

@@ -87,7 +87,10 @@ fn answer_requests(series: Series) -> Recovery {
   }
 
   chosen = replies.answer(series.sent, wanted)
-  messages = chosen.map(reply => reply.to_message())
+
+  // This isn't a `map`, since in its closure a gap filler can't be proved to keep Message's claims.
+  var messages = List<Message>()
+  for reply in chosen { messages.push(reply.to_message()) }
   prove every written in messages { written.is_duplicate }
   prove every at, written in messages {
     every number: Number { written.covers(number) == replies.covers(chosen[at], number) }

@@ -37,13 +37,7 @@ pub fn answer(sent: Counter, wanted: [Number]) -> List<Reply> {
   }
 
   var replies = List<Reply>()
-  for at, number in wanted {
-    invariant every done in wanted[..at] {
-      if sent.can_answer(done) {
-        any reply in replies { covers(reply, done) }
-      }
-    }
-
+  for number in wanted {
     if sent.resendable(number) is some(original) {
       replies.push(:resend(original))
     } else if sent.may_skip(number) {

@@ -80,7 +80,8 @@ fn follow_series(ordinal: Int, take entries: List<Entry>, edit register: Registe
 
   var series = Series.new(ordinal)
   for at, entry in take entries {
-    invariant series.ordinal == ordinal and series.reflects((old entries)[..at])
+    // The series always has what the entries so far mean, which is what the rules rest on.
+    invariant series.reflects((old entries)[..at])
     invariant register.papers == (old register).papers + meaning.paperwork((old entries)[..at])
 
     verdict = series.follow(entry, proof_only((old entries)[..at]))

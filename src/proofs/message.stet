@@ -5,20 +5,15 @@ proof fn first_field(tag: [u8], value: [u8], rest: [u8], wanted: [u8]) {
   require not tag.has('='), not tag.has('|'), not value.has('|')
   claim value_in(tag + "=" + value + "|" + rest, wanted)
     == if tag == wanted { some(value) } else { value_in(rest, wanted) }
-
-  parts_join(tag + "=" + value, '|', rest)
-  prove (tag + "=" + value).cut('=') == (tag, some(value))
 }
 
 proof fn gap_filler_fields(last: Number) {
   claim means("TYPE=GAPFILL|TO={last}|", :gap_filler(last))
 
   to = "TO" + "=" + decimal(last) + "|" + ""
-  number_reads_back(last, 0)
   first_field("TYPE", "GAPFILL", to, "TYPE")
   first_field("TYPE", "GAPFILL", to, "TO")
   first_field("TO", decimal(last), "", "TO")
-  prove "TYPE=GAPFILL|TO={last}|".bytes == "TYPE" + "=" + "GAPFILL" + "|" + to
 }
 
 proof fn request_fields(first: Number, last: Number) {
@@ -27,12 +22,10 @@ proof fn request_fields(first: Number, last: Number) {
   to = "TO" + "=" + decimal(last) + "|" + ""
   range = "FROM" + "=" + decimal(first) + "|" + to
   number_reads_back(first, 0)
-  number_reads_back(last, 0)
   first_field("TYPE", "RESEND", range, "TYPE")
   first_field("TYPE", "RESEND", range, "FROM")
   first_field("TYPE", "RESEND", range, "TO")
   first_field("FROM", decimal(first), to, "FROM")
   first_field("FROM", decimal(first), to, "TO")
   first_field("TO", decimal(last), "", "TO")
-  prove "TYPE=RESEND|FROM={first}|TO={last}|".bytes == "TYPE" + "=" + "RESEND" + "|" + range
 }

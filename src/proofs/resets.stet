@@ -10,10 +10,4 @@ proof fn sides_separate(entries: [Entry], proposer: Side, side: Side) {
 proof fn stays_agreed(start: [Entry], series: [Entry], entries: [Entry]) {
   require start.is_prefix_of(series)
   claim if begins_with_agreed_reset(start, entries) { begins_with_agreed_reset(series, entries) }
-
-  prove every to in 0..entries.size {
-    every from in 0..to {
-      if begins_at(start, entries, from, to) { begins_at(series, entries, from, to) }
-    }
-  }
 }
