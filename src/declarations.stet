@@ -90,6 +90,13 @@ pub type Register {
       not meaning.is_acknowledged(@papers, declaration.reference, contents)
     }
   }
+  claim every contents, one in @by_contents {
+    every other_contents, other in @by_contents {
+      if one.is_acknowledged and other.is_acknowledged and one.reference == other.reference {
+        contents == other_contents
+      }
+    }
+  }
   claim every reference, _ in @unmatched {
     any at, paper in @papers {
       paper.kind == :acknowledgement(reference)
@@ -165,6 +172,7 @@ fn Declaration.standing(self, current: Series) -> Standing {
 pub fn Register.list(self, current: Series) -> List<Listing> {
   claim rules.lists_every_declaration(result, @papers)
   claim rules.invents_no_acknowledgement(result, @papers)
+  claim rules.acknowledges_each_reference_once(result)
 
   recorded = @by_contents.map((_, declaration) => Listing {
     standing: declaration.standing(current),

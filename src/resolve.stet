@@ -41,6 +41,7 @@ pub fn resolve(text: [u8]) -> Resolution {
   spec papers = all.flat_map(entries => meaning.paperwork(entries))
   claim rules.lists_every_declaration(result.declarations, papers)
   claim rules.invents_no_acknowledgement(result.declarations, papers)
+  claim rules.acknowledges_each_reference_once(result.declarations)
   claim every index, entries in all {
     rules.lists_what_was_lost(result.declarations, entries, index + 1)
   }

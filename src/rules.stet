@@ -90,6 +90,21 @@ pub spec fn invents_no_acknowledgement(list: [Listing], papers: [Message]) -> Bo
   }
 }
 
+spec fn is_acknowledged(line: Listing) -> Bool {
+  is_recorded(line) and line.standing.status is :acknowledged
+}
+
+// Rule 6. An acknowledgement doesn't spread to the other declarations that share its reference.
+pub spec fn acknowledges_each_reference_once(list: [Listing]) -> Bool {
+  every later in 0..list.size {
+    every earlier in 0..later {
+      if is_acknowledged(list[earlier]) and is_acknowledged(list[later]) {
+        list[earlier].reference != list[later].reference
+      }
+    }
+  }
+}
+
 spec fn is_missing_from(line: Listing, series: Int) -> Bool {
   line.standing.status is :missing and line.series == series
 }
