@@ -33,7 +33,7 @@ Run it once the link has logged on again. `--out` saves just the recovery messag
 | outstanding | It isn't acknowledged yet, and a resend can still deliver it. |
 | missing | No resend can deliver it. It may have got through earlier, so check with customs before filing it again. A `?` is a number of which the journal has no intact copy. |
 
-It exits with 0 if all is well or the recovery messages are all that's needed, 1 if there's a fault, something missing or something left undone, 2 if the command line is wrong or the journal can't be read, and 3 if the output can't be written.
+It exits with 0 if all is well or the recovery messages are all that's needed, 1 if there's a fault, something missing or something left undone, 2 if the command line is wrong, `--out` names a journal or the journal can't be read, and 3 if the output can't be written.
 
 ## The protocol
 The journal has one message on each line, in the order that the warehouse saw them: `>` for sent and `<` for received. Blank lines and those that begin with `#` are ignored. A message is UTF-8, in `TAG=VALUE|` fields, and a value can't hold `|` or a line break. The fields come in this order:
@@ -59,14 +59,20 @@ The journal has one message on each line, in the order that the warehouse saw th
 A reset is agreed when one side sends a `LOGON` with `SEQ=1` and `RESET=Y`, and the other answers with the same. Both then count in a new *series*, and nothing from the old one can be resent. NOTES.md has the finer rules.
 
 ## What's proved and what's tested
-Proved, of the messages once they've been read and sorted into series:
-- A gap filler that's planned skips only numbers that are on record as housekeeping, and that no declaration has used, even wrongly.
-- A planned resend has the number and contents of the recorded original, and the duplicate mark. An original is never replaced, and a new request never takes a number that's on record.
-- An old number without the duplicate mark is recorded as a fault on its line, and a fresh number is never refused.
-- Each wanted number that can be resent or skipped gets a reply. Finding which numbers are wanted is only tested.
+These are proved for any journal, by the numbers of the rules in NOTES.md. src/rules.stet and src/meaning.stet have the exact terms.
 
-It's also proved that no index, sum or range check in the program's own code can fail. One lookup, of a declaration by its reference, is checked at run time.
+1. A gap filler skips only numbers whose original in the current series is housekeeping, and that no intact declaration has used, even wrongly. That holds for the `TO` in the line that's written.
+2. A resend's line has its original's number and contents, the duplicate mark, and the right length and checksum. A new request takes a number above the warehouse's highest.
+3. Each number that was sent, and that the gateway has asked for since, is resent or skipped if the journal allows it, and is otherwise left undone. No other number is. While a reset is unsettled, nothing is written, and that's left undone instead.
+4. An old number without the duplicate mark is a fault on its line. It moves neither counter, and it requests, answers and acknowledges nothing. Counting starts again only where one side proposed a reset, and the other agreed before it lapsed. That every agreed reset does count is only tested.
+5. Every line is read, unless it's blank or a comment. One with the wrong length or checksum is a fault, and counts for as little as an old number. A message is taken to have the number, mark, type, range and reference that its line gives. That a well-formed message is never refused is only tested, though its length and checksum are proved to pass.
+6. Each declaration with an intact line has its own line on the list. It's shown as acknowledged only if the gateway sent a believed acknowledgement of its reference, before any different declaration had that reference, and it always is if that came after it and wasn't a repeat. Of declarations that share a reference, at most one is. A number with no intact copy is listed as missing, and so is a damaged line of the warehouse's with no fresh number after it. Whether any other declaration is outstanding or missing is only tested.
+7. At most one file is written, and only after it was checked against the journal's file and for holding a journal. The checks themselves are only tested, and another program could replace the file after them.
 
-Only tested: lengths and checksums, reading and writing messages, finding agreed resets, asking for the gateway's gaps, the list of declarations, the report, and that `--out` never overwrites the journal. The tests include a slow model, a simulated gateway on a link that loses messages, and large journals.
+It's also proved that no index, sum, lookup or range check in the program's own code can fail.
+
+The proofs of rules 1 to 6 stop at the result, and at the text of the recovery messages. Only tested: that the command prints that result and saves that text, the exit code, the order of the messages, asking for the gateway's gaps, the series and number on a declaration's line, and the faults for a skipped declaration, a request that goes too far and a reused reference. The tests include slow models of a series and of resets, a simulated gateway on a link that loses messages, and large journals.
+
+A line's `>` or `<` is outside its checksum, so damage that turns one into the other, or into `#`, isn't seen as damage.
 
 The journal is held in memory, which takes about seven times its size. Four million lines (230 MB) take about 6 seconds.
