@@ -85,6 +85,16 @@ test "the journal isn't overwritten when the operands are swapped" with scenario
   })
 }
 
+test "a journal isn't overwritten because its start is damaged, or far from its messages"
+    with scenarios {
+  text = each(example.replace("|SUM=", "|SUM=0"), "# The year so far.\n".repeat(4000) + example)
+  with_journal(text, () => {
+    write_file("out", "")
+    expect run_command("out --out journal").exit_code == 2
+    expect read_file("journal") == text
+  })
+}
+
 test "a file that isn't a journal is replaced" with scenarios {
   with_journal(journal_of("> 1 LOGON, < 1 RESEND FROM=1"), () => {
     write_file("out", each("", "notes\n", "< ?\n", journal_of("> 2 dup NOTICE, > 3 RESEND FROM=1")))
