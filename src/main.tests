@@ -95,6 +95,48 @@ test "a journal isn't overwritten because its start is damaged, or far from its 
   })
 }
 
+type Wear = intact | commented_out | mark_lost | cut_short(u8) | garbled(u8, u8)
+type Ending = lf | crlf | cr | lost
+type WornLines = List<(Wear, Ending)> where 1 <= it.size <= 4
+type Padding = Int where 0 <= it <= 200
+
+// The line keeps its `LEN=`, without which nothing shows that it was ever a message.
+fn worn(line: Str, wear: Wear) -> List<u8> {
+  kept = "> LEN=".size
+  var bytes = copy line.bytes
+  match wear {
+    :intact => {}
+    :commented_out => bytes = concat(["# ", line])
+    :mark_lost => bytes.remove_range(0, 1)
+    :cut_short(at) => bytes.truncate(kept + Int(at))
+    :garbled(at, byte) => bytes[kept + Int(at) % (line.size - kept)] = byte
+  }
+
+  bytes
+}
+
+test "no journal is overwritten, however long or worn" (lines: WornLines, kilobytes: Padding)
+    with scenarios {
+  messages = example.lines().filter(line => line.contains("LEN="))
+  var text = copy "#{" ".repeat(1022)}\n".repeat(kilobytes).bytes
+  for at, (wear, ending) in lines {
+    text.extend(worn(messages[at], wear))
+    text.extend(match ending {
+      :lf => "\n"
+      :crlf => "\r\n"
+      :cr => "\r"
+      :lost => ""
+    })
+  }
+
+  with_journal("", () => {
+    write_file("journal", text)
+    write_file("out", "")
+    expect run_command("out --out journal").exit_code == 2
+    expect scenarios.read_file_bytes("journal") == text
+  })
+}
+
 test "a file that isn't a journal is replaced" with scenarios {
   with_journal(journal_of("> 1 LOGON, < 1 RESEND FROM=1"), () => {
     write_file("out", each("", "notes\n", "< ?\n", journal_of("> 2 dup NOTICE, > 3 RESEND FROM=1")))
