@@ -33,5 +33,5 @@ SPEC.md is a brief, so these were decided here.
 - The warehouse's own gap filler doesn't vouch for a number with no intact copy, which stays on the list as missing.
 - A declaration that's filed again with exactly the same contents is the same declaration, under any number or series. Different contents under the same reference are a fault, and later acknowledgements of that reference are matched to neither.
 - An acknowledgement of a reference that the journal doesn't have gets its own line on the list.
-- `--out` won't replace a file whose first 64 KB have an intact message that isn't a recovery message, or that it can't read. That protects a journal that was piped in, or named as `--out` by mistake.
+- `--out` won't replace a file that has `LEN=` on any line but an intact recovery message's, or that it can't read. That protects a journal that was piped in, or named as `--out` by mistake.
 - The report replaces control characters, so send the messages from `--out`, which has their exact bytes.

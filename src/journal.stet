@@ -87,10 +87,13 @@ pub fn sent_line(sent: Message) -> Text {
   "{Side.warehouse.mark} {sent.encode()}"
 }
 
-// True if the text has a message that recovery messages never include, such as a logon.
+// True if the text has any trace of a message, even a damaged one, that isn't a recovery message.
 pub fn is_more_than_recovery(text: [u8]) -> Bool {
-  parse(text).any(entry => {
-    :intact(recorded) = entry.reading else return false
-    entry.sender is :gateway or not (recorded.is_duplicate or recorded.kind is :request(_, _))
-  })
+  text.split('\n').any(line => line.contains("LEN=") and not is_recovery_line(line.trim()))
+}
+
+fn is_recovery_line(line: [u8]) -> Bool {
+  framed = line.strip_prefix(Side.warehouse.mark) else return false
+  sent = message.decode(framed.trim_start()) catch _ { return false }
+  sent.is_duplicate or sent.kind is :request(_, _)
 }

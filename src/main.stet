@@ -28,16 +28,10 @@ fn stop(outcome: Outcome, error: io.Error) -> u8 {
   io.report(outcome.exit_code, "resend-resolver: {error}")
 }
 
-// A journal begins with a logon, so its start is enough to know it by.
-const sample_size = 65_536
-
 // A journal that's piped in can't be traced to its file, so this goes by what the file holds.
 fn holds_a_journal(path: Path) -> Bool {
   stat = io.stat(path) else return false
-  if stat.kind is not :file { return false }
-  start =
-    io.open(path).read_exact(0, min(stat.size, sample_size)) else fail io.error(path, :changed)
-  journal.is_more_than_recovery(start)
+  stat.kind is :file and journal.is_more_than_recovery(io.read(path))
 }
 
 fn main() -> u8 {
