@@ -76,6 +76,18 @@ test "a declaration may have been joined to a line of the gateway's that was cut
   expect result.recovery.messages == []
 }
 
+test "a declaration isn't lost because its line has the gateway's mark" {
+  flipped = journal_of("< 2 {a}")
+  start_lost = "< LEN=21|SEQ=3|TY\u{0}\u{0}\u{0}" + flipped[10..]
+  result = resolve.resolve(journal_of("> 1 LOGON, < 1 LOGON") + each(flipped, start_lost))
+  expect result.declarations.map(row => (row.standing, row.place)) == [(:unrecorded, :after(1))]
+  expect result.received == 1 and result.faults.map(fault => fault.line) == [3]
+}
+
+test "an acknowledgement with the warehouse's mark doesn't take a declaration's number" {
+  expect standings("> 1 LOGON, < 1 LOGON, > 2 ACK REF=B, > 2 {a}") == "A awaited"
+}
+
 test "a gap filler skips a declaration anywhere in its range" {
   expect standings("{sent}, > 3 HEARTBEAT, > {each(1, 2)} dup GAPFILL TO={each(2, 3)}")
     == "A skipped"
