@@ -32,6 +32,19 @@ spec fn is_read_from(entry: Entry, text: [u8]) -> Bool {
     and if entry.reading is :intact(read) { message.spells(text[1..].trim_start(), read) }
 }
 
+// Only the warehouse declares and only the gateway acknowledges, whatever a line's mark says. So a
+// damaged line that shows a declaration is the warehouse's too.
+spec fn has_possible_sender(entry: Entry, text: [u8]) -> Bool {
+  :intact(read) =
+    entry.reading else return entry.sender is :warehouse or not text.contains("TYPE=DECLARATION|")
+
+  if entry.sender is :warehouse {
+    read.kind is not :acknowledgement(_)
+  } else {
+    read.kind is not :declaration(_)
+  }
+}
+
 pub fn parse(journal: [u8]) -> List<Entry> {
   // Each line that isn't blank or a comment gives one entry, in order.
   spec lines = lines_of(journal)
@@ -44,6 +57,9 @@ pub fn parse(journal: [u8]) -> List<Entry> {
   claim every entry in result {
     1 <= entry.line <= lines.size and is_read_from(entry, lines[entry.line - 1].trim())
   }
+
+  // Rule 6: so no declaration is passed over as the gateway's.
+  claim every entry in result { has_possible_sender(entry, lines[entry.line - 1].trim()) }
 
   var entries = List<Entry>(), line = 0
   for untrimmed in (journal.strip_prefix("\u{feff}") else journal).split('\n') {
