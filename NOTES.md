@@ -26,7 +26,8 @@ SPEC.md is a brief, so these were decided here.
 - The gateway's request lasts through reconnections, until each number has been resent or skipped, or a reset is agreed. One that goes past the last number sent is a fault, and the rest of it is answered.
 - A gap isn't asked for twice, unless the request or its answer may have been lost: after a logon or a logout, a damaged line from the gateway, a resend of a later number, or the gateway asking for a number that one of the warehouse's requests had.
 - No new request is written while the link is logged out, or while the warehouse's next number is in doubt. It's in doubt from a damaged line of its own, or a request past its last number, until it sends a fresh number.
-- A line with neither `>` nor `<` counts as a damaged line of the warehouse's. So does a damaged `<` line with `> LEN=` in it, since a line break may have been lost.
+- A line with neither `>` nor `<` counts as a damaged line of the warehouse's. So does a damaged `<` line with `> LEN=` or `TYPE=DECLARATION|` in it, since a line break may have been lost.
+- A declaration that's marked `<` counts as a damaged line of the warehouse's, and an acknowledgement that's marked `>` as one of the gateway's.
 - A proposed reset lapses if the other side sends a plain logon or a logout, or the proposer logs on again or sends anything but 2, 3 and so on. Messages that cross an agreed reset stay in their sender's series.
 - After a reset that wasn't agreed, nothing is written until the proposer goes back to its old count or a reset is agreed.
 - A gap filler in the journal that skips anything but housekeeping is a fault, but the other side is taken to have obeyed it. A declaration that it skipped is missing until it's acknowledged, asked for again or filed again.

@@ -73,6 +73,6 @@ It's also proved that no index, sum, lookup or range check in the program's own 
 
 The proofs of rules 1 to 6 stop at the result, and at the text of the recovery messages. Only tested: that the command prints that result and saves that text, the exit code, the order of the messages, asking for the gateway's gaps, the series and number on a declaration's line, and the faults for a skipped declaration, a request that goes too far and a reused reference. The tests include slow models of a series and of resets, a simulated gateway on a link that loses messages, and large journals.
 
-A line's `>` or `<` is outside its checksum, so damage that turns one into the other, or into `#`, isn't seen as damage.
+A line's `>` or `<` is outside its checksum, so damage that turns one into the other is seen only on a declaration or an acknowledgement. Damage that turns it into `#` isn't seen.
 
 The journal is held in memory, which takes about seven times its size. Four million lines (230 MB) take about 6 seconds.

@@ -3,6 +3,7 @@ import ./message { Damage, Number }
 
 pub type Problem =
   | unmarked
+  | reversed
   | damaged(Damage)
   | old_number(Number)
   | unagreed_reset
@@ -16,6 +17,7 @@ pub data Fault { line: Int, problem: Problem }
 pub fn Problem.describe(self) -> Text {
   match self {
     :unmarked => "damaged line: it doesn't begin with > or <"
+    :reversed => "damaged line: a declaration has to be marked >, and an acknowledgement <"
     :damaged(damage) => "damaged message: {damage.describe()}"
     :old_number(number) => "old number {number} has no duplicate mark, and no reset was agreed"
     :unagreed_reset => "old number 1 proposes a reset that wasn't agreed"

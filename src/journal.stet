@@ -6,7 +6,11 @@ pub table Side | mark: Str {
   gateway      | "<"
 }
 
-pub type Reading = intact(Message) | damaged(Damage) | unmarked
+pub type Reading =
+  | intact(Message)
+  | damaged(Damage)
+  | unmarked
+  | reversed(Message)  // It has one side's mark, but only the other side sends that type.
 
 // A line with no mark counts as the warehouse's, since it may have been a declaration.
 pub data Entry { line: Int, sender: Side, reading: Reading }
@@ -25,23 +29,33 @@ spec fn is_ignored(text: [u8]) -> Bool { text.size == 0 or text[0] == '#' }
 
 // The entry has the line's sender, and it has a message only if the line spells that message.
 spec fn is_read_from(entry: Entry, text: [u8]) -> Bool {
-  may_hide_sent = entry.reading is :damaged(_)
-    and any part in text.parts('>') { part.trim_start().starts_with("LEN=") }
-  (entry.sender is :gateway) == (text.starts_with("<") and not may_hide_sent)
-    and (entry.reading is :unmarked) == not (text.starts_with("<") or text.starts_with(">"))
-    and if entry.reading is :intact(read) { message.spells(text[1..].trim_start(), read) }
+  is_marked = text.starts_with("<") or text.starts_with(">")
+  may_hide_sent = text.contains("TYPE=DECLARATION|")
+    or any part in text.parts('>') { part.trim_start().starts_with("LEN=") }
+  match entry.reading {
+    :unmarked => not is_marked and entry.sender is :warehouse
+    :damaged(_) =>
+      is_marked and (entry.sender is :gateway) == (text.starts_with("<") and not may_hide_sent)
+    :intact(read) => is_marked
+      and (entry.sender is :gateway) == text.starts_with("<")
+      and message.spells(text[1..].trim_start(), read)
+    :reversed(read) => is_marked
+      and (entry.sender is :gateway) == text.starts_with(">")
+      and message.spells(text[1..].trim_start(), read)
+      and read.kind is :declaration(_) | :acknowledgement(_)
+  }
 }
 
 // Only the warehouse declares and only the gateway acknowledges, whatever a line's mark says. So a
 // damaged line that shows a declaration is the warehouse's too.
 spec fn has_possible_sender(entry: Entry, text: [u8]) -> Bool {
-  :intact(read) =
-    entry.reading else return entry.sender is :warehouse or not text.contains("TYPE=DECLARATION|")
-
-  if entry.sender is :warehouse {
-    read.kind is not :acknowledgement(_)
-  } else {
-    read.kind is not :declaration(_)
+  match entry.reading {
+    :intact(read) | :reversed(read) => if entry.sender is :warehouse {
+      read.kind is not :acknowledgement(_)
+    } else {
+      read.kind is not :declaration(_)
+    }
+    :damaged(_) | :unmarked => entry.sender is :warehouse or not text.contains("TYPE=DECLARATION|")
   }
 }
 
@@ -73,20 +87,33 @@ pub fn parse(journal: [u8]) -> List<Entry> {
 
 fn parse_entry(line: Int, text: [u8]) -> Entry {
   claim result.line == line and is_read_from(result, text)
+  claim has_possible_sender(result, text)
 
-  for sender in Side.all {
-    framed = text.strip_prefix(sender.mark) else continue
+  for marked in Side.all {
+    framed = text.strip_prefix(marked.mark) else continue
     decoded = message.decode(framed.trim_start()) catch damage {
       // If a line break was lost, a message of the warehouse's may follow one of the gateway's.
-      has_sent = text.split('>').any(part => part.trim_start().starts_with("LEN="))
+      has_sent = text.contains("TYPE=DECLARATION|")
+        or text.split('>').any(part => part.trim_start().starts_with("LEN="))
       return Entry {
         line,
-        sender: if has_sent { :warehouse } else { sender },
+        sender: if has_sent { :warehouse } else { marked },
         reading: :damaged(damage),
       }
     }
 
-    return Entry { line, sender, reading: :intact(decoded) }
+    // The mark is outside the checksum, and `>` is one bit away from `<`.
+    sender: Side = match decoded.kind {
+      :declaration(_) => :warehouse
+      :acknowledgement(_) => :gateway
+      else => marked
+    }
+
+    return Entry {
+      line,
+      sender,
+      reading: if sender == marked { :intact(decoded) } else { :reversed(decoded) },
+    }
   }
 
   Entry { line, sender: :warehouse, reading: :unmarked }

@@ -29,13 +29,15 @@ test "an intact journal has no faults" with scenarios {
 }
 
 test "each damaged line is reported" with scenarios {
-  with_journal(journal_of("> 1 LOGON, < 1 LOGON").replace("< LEN=17", "< LEN=18") + "noise", () => {
+  text = journal_of("> 1 LOGON, < 1 LOGON, > 2 ACK REF=A").replace("< LEN=17", "< LEN=18")
+  with_journal(text + "noise", () => {
     result = run_command("journal")
     expect result.exit_code == 1
     expect result.stdout.ends_with("""
       Faults:
         line 2: damaged message: LEN is 18, but the body has 17 bytes
-        line 3: damaged line: it doesn't begin with > or <
+        line 3: damaged line: a declaration has to be marked >, and an acknowledgement <
+        line 4: damaged line: it doesn't begin with > or <
 
       """)
   })

@@ -51,6 +51,7 @@ pub spec fn copied_from(earlier: [Entry], entry: Entry) -> Message? {
 pub spec fn refusal(earlier: [Entry], entry: Entry) -> Problem? {
   match entry.reading {
     :unmarked => :unmarked
+    :reversed(_) => :reversed
     :damaged(damage) => :damaged(damage)
     :intact(message) => if is_old(earlier, entry) {
       if message.kind is :reset { :unagreed_reset } else { :old_number(message.number) }

@@ -48,6 +48,10 @@ fn Line.end(self) -> Int {
 fn Line.covers(self, number: Int) -> Bool { @number <= number <= @end() }
 fn Line.is_business(self) -> Bool { @body is :notice | :declaration(_) | :ack(_) }
 
+fn Line.is_reversed(self) -> Bool {
+  if @is_sent { @body is :ack(_) } else { @body is :declaration(_) }
+}
+
 fn highest(believed: [Line], is_sent: Bool) -> Int {
   believed.filter(line => line.is_sent == is_sent).map(line => line.end()).max() else 0
 }
@@ -59,6 +63,7 @@ fn original(believed: [Line], is_sent: Bool, number: Int) -> Line? {
 }
 
 fn is_believed(earlier: [Line], line: Line) -> Bool {
+  if line.is_reversed() { return false }
   if not line.is_duplicate { return line.number > highest(earlier, line.is_sent) }
   first = original(earlier, line.is_sent, line.number) else return true
   line.body is :filler(_) or first.body == line.body
@@ -84,7 +89,9 @@ fn model_answer(lines: [Line], believed: [Line], number: Int) -> Text {
     return Line { ..first, is_duplicate: true }.text().trim()[2..]
   }
 
-  is_shared = lines.any(line => line.is_sent and line.number == number and line.is_business())
+  is_shared = lines.any(
+    line => line.is_sent and line.number == number and line.is_business() and not line.is_reversed()
+  )
   if is_shared { "unanswered" } else { "skipped" }
 }
 
@@ -112,7 +119,7 @@ fn compare(lines: [Line]) {
   result = resolve.resolve(lines.map(line => line.text()).join(""))
   expect (result.sent, result.received) == (highest(believed, true), highest(believed, false))
   expect result.faults
-      .filter(fault => fault.problem is :old_number(_) | :changed(_))
+      .filter(fault => fault.problem is :old_number(_) | :changed(_) | :reversed)
       .map(fault => fault.line)
     == refused
 

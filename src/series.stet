@@ -62,6 +62,7 @@ pub fn Series.follow(edit self, entry: Entry, earlier: ProofOnly<List<Entry>>) -
     :intact(message) => @follow_message(entry.line, entry.sender, message, earlier)
     :damaged(damage) => @follow_damage(entry.line, entry.sender, :damaged(damage))
     :unmarked => @follow_damage(entry.line, entry.sender, :unmarked)
+    :reversed(_) => @follow_damage(entry.line, entry.sender, :reversed)
   }
 }
 
