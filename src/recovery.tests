@@ -115,6 +115,15 @@ test "a gap is requested again if the request or its answer may have been lost" 
   expect_recovery("{asked}, < 5 RESEND FROM=7", "> 7 dup GAPFILL TO=7, > 8 RESEND FROM=2 TO=3")
 }
 
+test "a gap is requested again if its answer came on a line that isn't believed" {
+  answer = journal_of("< 2 dup ACK REF=A")
+  spoiled =
+    each(answer[1..], answer.trim() + journal_of("> 8 HEARTBEAT"), journal_of("< 2 ACK REF=A"))
+
+  recovery = resolve.resolve(journal_of(asked) + spoiled + journal_of("> 9 HEARTBEAT")).recovery
+  expect recovery.messages == [message.request(10, 2, 3)]
+}
+
 test "no number is used that something else may have taken" {
   gap = "{day}, < 3 LOGON"
   expect_recovery("{gap}, > ?", "", [:not_requested(span(2, 2), :count_in_doubt)])
