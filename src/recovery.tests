@@ -124,6 +124,33 @@ test "a gap is requested again if its answer came on a line that isn't believed"
   expect recovery.messages == [message.request(10, 2, 3)]
 }
 
+type Spoiling = byte(u8, u8) | cut_short(u8) | joined | unmarked_resend
+type Resent = heartbeat | ack | notice
+
+test "however an answer is spoiled, its number is asked for again" (
+  resent: Resent,
+  spoiling: Spoiling,
+) {
+  contents = "{resent.name.upper_ascii()} REF=A"
+  var answer = copy journal_of("< 3 dup {contents}").bytes
+  match spoiling {
+    :byte(at, byte) => answer[Int(at) % answer.size] = byte
+    :cut_short(at) => answer.truncate(1 + Int(at))
+    :joined => answer.truncate(answer.size - 1)
+    :unmarked_resend => answer = copy journal_of("< 3 {contents}").bytes
+  }
+
+  result = resolve.resolve(concat([
+    journal_of("{day}, < 2 HEARTBEAT, < 4 HEARTBEAT, > 7 RESEND FROM=3 TO=3"),
+    answer,
+    journal_of("> 8 HEARTBEAT, > 9 HEARTBEAT"),
+  ]))
+
+  // The line may be unharmed, or have become a comment, which looks like no answer yet.
+  if result.faults.is_empty() { return }
+  expect result.gaps == [span(3, 3)] and result.recovery.messages == [message.request(10, 3, 3)]
+}
+
 test "no number is used that something else may have taken" {
   gap = "{day}, < 3 LOGON"
   expect_recovery("{gap}, > ?", "", [:not_requested(span(2, 2), :count_in_doubt)])
