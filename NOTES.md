@@ -24,7 +24,7 @@ SPEC.md is a brief, so these were decided here.
 - A duplicate whose contents differ from the original's is a fault, and isn't believed.
 - A request or an acknowledgement counts even if earlier numbers haven't arrived.
 - The gateway's request lasts through reconnections, until each number has been resent or skipped, or a reset is agreed. One that goes past the last number sent is a fault, and the rest of it is answered.
-- A gap isn't asked for twice, unless the request or its answer may have been lost: after a logon or a logout, a damaged line from the gateway, a resend of a later number, or the gateway asking for a number that one of the warehouse's requests had.
+- A gap isn't asked for twice, unless the request or its answer may have been lost: after a logon or a logout, any line that isn't believed, a resend of a later number, or the gateway asking for a number that one of the warehouse's requests had.
 - No new request is written while the link is logged out, or while the warehouse's next number is in doubt. It's in doubt from a damaged line of its own, or a request past its last number, until it sends a fresh number.
 - A line with neither `>` nor `<` counts as a damaged line of the warehouse's. So does a damaged `<` line with `> LEN=` or `TYPE=DECLARATION|` in it, since a line break may have been lost.
 - A declaration that's marked `<` counts as a damaged line of the warehouse's, and an acknowledgement that's marked `>` as one of the gateway's.

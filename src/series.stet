@@ -74,12 +74,14 @@ fn Series.report(edit self, line: Int, take problem: Problem) {
 fn Series.forget_requests(edit self) { @requested = NumberSet.new() }
 
 fn Series.follow_damage(edit self, line: Int, sender: Side, problem: Problem) -> Verdict {
-  @report(line, problem)
-  match sender {
-    :warehouse => @is_count_in_doubt = true
-    :gateway => @forget_requests()
-  }
+  if sender is :warehouse { @is_count_in_doubt = true }
+  @refuse(line, problem)
+}
 
+// Whoever's line it seems to be, it may have held the answer to a request.
+fn Series.refuse(edit self, line: Int, problem: Problem) -> Verdict {
+  @report(line, problem)
+  @forget_requests()
   :refused(problem)
 }
 
@@ -102,8 +104,7 @@ fn Series.follow_message(
   verdict = counter.count(message, earlier)
   if verdict is :refused(problem) {
     if problem is :unagreed_reset { @resetting.add(sender) }
-    @report(line, problem)
-    return verdict
+    return @refuse(line, problem)
   }
 
   span = numbers.covered_by(message)
