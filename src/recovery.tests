@@ -78,6 +78,18 @@ test "a number that a heartbeat shared with a declaration isn't skipped" {
   ])
 }
 
+test "a number that a torn declaration may have shared with a logon isn't skipped" {
+  torn = journal_of("> 2 DECLARATION REF=A KG=5")[..40] + "\n"
+  result = resolve.resolve(
+    journal_of("> 1 LOGON") + torn + journal_of("> 2 LOGON, > 3 HEARTBEAT, < 1 RESEND FROM=1")
+  )
+
+  expect result.recovery.messages == [message.gap_filler(1, 1), message.gap_filler(3, 3)]
+  expect result.recovery.undone == [:unanswered(span(2, 2))]
+  expect result.declarations.map(row => (row.standing.status, row.place))
+    == [(:missing, :at(span(2, 2)))]
+}
+
 test "a request for more than was sent is a fault, and the rest of it is answered" {
   shorthand = "{day}, < 2 RESEND FROM=6 TO=999999999999999999"
   expect_recovery(shorthand, "> 6 dup GAPFILL TO=6")
