@@ -78,6 +78,33 @@ pub spec fn carried_business(entries: [Entry], side: Side, number: Int) -> Bool 
   }
 }
 
+// The highest number that the side may have used, since each damaged line may have taken the next.
+pub spec fn reach(entries: [Entry], side: Side) -> Int {
+  claim highest(entries, side) <= result <= max_number
+
+  entry = entries.last() else return 0
+  before = reach(entries[..entries.size - 1], side)
+  if entry.sender == side and entry.reading is not :intact(_) {
+    min(before + 1, max_number)
+  } else {
+    max(before, highest(entries, side))
+  }
+}
+
+// The side sent a message under this number as if it were fresh, but a damaged line may have had
+// it.
+pub spec fn is_reused(entries: [Entry], side: Side, number: Int) -> Bool {
+  entry = entries.last() else return false
+  earlier = entries[..entries.size - 1]
+  is_reused(earlier, side, number)
+    or (entry.sender == side
+      and entry.reading is :intact(message)
+      and message.number == number
+      and not message.is_duplicate
+      and message.kind is not :gap_filler(_)
+      and highest(earlier, side) < number <= reach(earlier, side))
+}
+
 // The gateway asked for this number after it was used, and the warehouse hasn't answered since.
 pub spec fn is_wanted(entries: [Entry], number: Int) -> Bool {
   entry = entries.last() else return false

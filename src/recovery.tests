@@ -90,6 +90,39 @@ test "a number that a torn declaration may have shared with a logon isn't skippe
     == [(:missing, :at(span(2, 2)))]
 }
 
+// After a restart, the warehouse counts on from the last line that it can read.
+type Step = sends(is_declaration: Bool, is_torn: Bool) | restarts
+
+test "no declaration is skipped or left off the list, whichever lines are torn" (
+  steps: List<Step>,
+) {
+  var text = "", count = 0, readable = 0, declared = List<Int>()
+  for step in steps + [:restarts, :sends(false, false), :sends(false, false)] {
+    :sends(is_declaration, is_torn) = step else {
+      count = readable
+      continue
+    }
+
+    count += 1
+    contents = if is_declaration { "DECLARATION REF=D{declared.size}" } else { "HEARTBEAT" }
+    text += journal_of(if is_torn { "> ?" } else { "> {count} {contents}" })
+    if is_declaration { declared.push(count) }
+    if not is_torn { readable = count }
+  }
+
+  result = resolve.resolve(text + journal_of("< 1 RESEND FROM=1"))
+  for number in declared {
+    expect not result.recovery.messages.any(
+      sent => sent.kind is :gap_filler(last) and sent.number <= number <= last
+    )
+    expect result.declarations.any(row => match row.place {
+      :at(at) => at.first <= number <= at.last
+      :after(last) => last < number
+      :unknown => false
+    })
+  }
+}
+
 test "a request for more than was sent is a fault, and the rest of it is answered" {
   shorthand = "{day}, < 2 RESEND FROM=6 TO=999999999999999999"
   expect_recovery(shorthand, "> 6 dup GAPFILL TO=6")

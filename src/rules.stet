@@ -6,13 +6,14 @@ import ./meaning
 import ./message { Message, Number }
 import ./recovery { Recovery }
 
-// Rule 1. A number with no original might have been a declaration.
+// Rule 1. A number with no original might have been a declaration, and so might a damaged line.
 pub spec fn skips_only_housekeeping(written: Message, entries: [Entry]) -> Bool {
   if written.kind is :gap_filler(last) {
     written.is_duplicate and every number in written.number..=last {
       meaning.original(entries, :warehouse, number) is some(original)
         and original.kind is :logon | :reset | :logout | :heartbeat | :request(_, _)
         and not meaning.carried_business(entries, :warehouse, number)
+        and not meaning.is_reused(entries, :warehouse, number)
     }
   }
 }
@@ -28,11 +29,12 @@ pub spec fn reuses_no_number(written: Message, entries: [Entry]) -> Bool {
   }
 }
 
-// The journal has the original, and if that's housekeeping, nothing else has used its number.
+// The journal has the original, and if that's housekeeping, nothing else may have had its number.
 spec fn can_be_answered(entries: [Entry], number: Int) -> Bool {
   meaning.original(entries, :warehouse, number) is some(original)
     and (original.kind is :declaration(_) | :acknowledgement(_) | :other
-      or not meaning.carried_business(entries, :warehouse, number))
+      or not (meaning.carried_business(entries, :warehouse, number)
+        or meaning.is_reused(entries, :warehouse, number)))
 }
 
 // Rule 3. A wanted number is given up only if it can't be answered, and no other is answered.
@@ -113,13 +115,14 @@ spec fn is_missing_from(line: Listing, series: Int) -> Bool {
 pub spec fn lists_what_was_lost(list: [Listing], entries: [Entry], series: Int) -> Bool {
   highest = meaning.highest(entries, :warehouse)
   (every number in 1..=highest {
-    if meaning.original(entries, :warehouse, number) is none {
+    if meaning.original(entries, :warehouse, number) is none
+        or meaning.is_reused(entries, :warehouse, number) {
       any line in list {
         is_missing_from(line, series) and line.place is :at(span) and span.holds(number)
       }
     }
   })
-    and if meaning.ends_in_damage(entries) {
+    and if meaning.ends_in_damage(entries) or meaning.reach(entries, :warehouse) > highest {
       any line in list {
         is_missing_from(line, series) and line.place is :after(number) and number == highest
       }
