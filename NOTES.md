@@ -7,7 +7,7 @@ SPEC.md is a brief, so these were decided here.
 - **Whose recovery messages are written?** Only the warehouse's, since it can't speak for the gateway. The gateway's side is brought into step by asking it for the numbers that never arrived.
 - **Where does outstanding end and missing begin?** A declaration is outstanding while a resend can still deliver it, even if the gateway has said that it lacks it. It's missing when no resend can, so that a clerk has to act.
 - **What if the journal has no intact copy of a number that the gateway asks for?** It may have been a declaration, so it's neither resent nor skipped. The link then stays out of step until the line is restored or a reset is agreed.
-- **Could a damaged line have shared its number with housekeeping?** If the warehouse sends a declaration as 5, tears that line in a crash, and then logs on as 5, the journal shows only the logon, and a gap filler may skip 5. The damaged line is reported as a fault, but isn't on the list. A number with an intact original is trusted here, since otherwise any stray line would leave the link out of step until a reset.
+- **Should a stray line hold up the link?** Each damaged line of the warehouse's may have been a declaration under its next number, even if a logon then took that number. So the number is listed as missing and isn't skipped, until a clerk restores the line or puts `#` before it. That goes for a torn heartbeat or resend too. The alternative is to skip it, and only list it.
 
 ## Rules that must always hold
 1. A gap filler never skips a declaration, or a number that might have been one.

@@ -10,6 +10,10 @@ pub type Highest = Int where 0 <= it <= max_number
 
 pub type Counter {
   pub readonly highest: Highest = 0,
+  // The highest number that may have been used, since each damaged line may have taken the next.
+  pub readonly reach: Highest = 0,
+  // The numbers that were sent as fresh, though a damaged line may have had them.
+  pub readonly reused: NumberSet = NumberSet.new(),
   // The first message that was believed under each number. A gap filler isn't one.
   pub readonly originals: Map<Number, Message> = Map(),
   // The numbers that anything but housekeeping has used, even if it wasn't believed.
@@ -29,10 +33,13 @@ pub type Verdict = new | repeat | refused(Problem)
 
 // The counter has just what these entries say of that side.
 pub spec fn Counter.reflects(self, entries: [Entry], side: Side) -> Bool {
-  @highest == meaning.highest(entries, side) and every number: Number {
-    @originals.get(number) == meaning.original(entries, side, number)
-      and @is_business(number) == meaning.carried_business(entries, side, number)
-  }
+  @highest == meaning.highest(entries, side)
+    and @reach == meaning.reach(entries, side)
+    and every number: Number {
+      @originals.get(number) == meaning.original(entries, side, number)
+        and @is_business(number) == meaning.carried_business(entries, side, number)
+        and @reused.holds(number) == meaning.is_reused(entries, side, number)
+    }
 }
 
 // The verdict is the one that the rules give.
@@ -97,11 +104,20 @@ pub fn Counter.count(edit self, message: Message, earlier: ProofOnly<List<Entry>
   if verdict is :new {
     @highest = max(@highest, message.last_number())
     @accounted.add(numbers.covered_by(message))
-    if message.kind is not :gap_filler(_) { @originals[message.number] = message }
+    if message.kind is not :gap_filler(_) {
+      @originals[message.number] = message
+      if not message.is_duplicate and message.number <= @reach {
+        @reused.add(numbers.single(message.number))
+      }
+    }
+
+    @reach = max(@reach, @highest)
   }
 
   verdict
 }
+
+pub fn Counter.count_damage(edit self) { @reach = min(@reach + 1, max_number) }
 
 pub fn Counter.is_business(self, number: Number) -> Bool { @business.has(number) }
 
@@ -110,14 +126,15 @@ pub fn Counter.resendable(self, number: Number) -> read Message? {
   if original.kind.is_housekeeping() { none } else { original }
 }
 
-// A number with no original may have been a declaration, so it can't be skipped.
+// A number with no original may have been a declaration, and so may a damaged line.
 pub fn Counter.may_skip(self, number: Number) -> Bool {
   claim result
     == (@originals.get(number) is some(original)
       and original.kind.is_housekeeping()
-      and not @is_business(number))
+      and not @is_business(number)
+      and not @reused.holds(number))
 
-  @originals.has(number) and not @is_business(number)
+  @originals.has(number) and not @is_business(number) and not @reused.has(number)
 }
 
 // An original is resent, unless it's housekeeping. Then it's skipped, if it has the number to
@@ -125,7 +142,7 @@ pub fn Counter.may_skip(self, number: Number) -> Bool {
 pub spec fn Counter.can_answer(self, number: Number) -> Bool {
   @originals.get(number) is some(original)
     and (original.kind is :declaration(_) | :acknowledgement(_) | :other
-      or not @is_business(number))
+      or not (@is_business(number) or @reused.holds(number)))
 }
 
 // The lowest number in the span that a gap filler mustn't skip.

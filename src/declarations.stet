@@ -20,6 +20,7 @@ pub table Standing  | status: Status | note: Str {
   skipped           | :missing       | "a gap filler skipped it"
   misnumbered       | :missing       | "it was sent under an old number"
   unrecorded        | :missing       | "no intact copy, so it may have been a declaration"
+  reused            | :missing       | "a damaged line may have been a declaration with this number"
 }
 
 pub type Place = at(Span) | after(Int) | unknown
@@ -198,17 +199,21 @@ pub fn Register.list(self, current: Series) -> List<Listing> {
 
 // What the warehouse sent, or may have sent, that the journal can't show.
 pub fn unrecorded(series: Series) -> List<Listing> {
-  claim every line in result { line.reference is none and line.standing == :unrecorded }
+  claim every line in result { line.reference is none and line.standing.status is :missing }
   claim every entries: List<Entry> {
     if series.reflects(entries) { rules.lists_what_was_lost(result, entries, series.ordinal) }
   }
 
-  var places = series.sent.without_originals().spans().map(span => Place.at(span))
-  if series.is_count_in_doubt { places.push(:after(series.sent.highest)) }
-  places.map(place => Listing {
-    standing: :unrecorded,
-    reference: none,
-    series: series.ordinal,
-    place,
-  })
+  sent = series.sent
+  var lost = sent.without_originals().spans().map(span => unnamed(:unrecorded, series, :at(span)))
+  lost.append(sent.reused.spans().map(span => unnamed(:reused, series, :at(span))))
+  if series.is_count_in_doubt or sent.reach > sent.highest {
+    lost.push(unnamed(:unrecorded, series, :after(sent.highest)))
+  }
+
+  lost
+}
+
+fn unnamed(standing: Standing, series: Series, place: Place) -> Listing {
+  Listing { standing, reference: none, series: series.ordinal, place }
 }

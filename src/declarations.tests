@@ -51,6 +51,14 @@ test "a number with no intact copy is missing, in any series" {
   expect standings("> 1 LOGON, > 3 HEARTBEAT, > 2 dup GAPFILL TO=2") == "? unrecorded"
 }
 
+test "each damaged line may have shared a fresh number, but a duplicate says what it was" {
+  expect list_for("> ?, > ?, > 1 LOGON, > 2 {a}, > 3 HEARTBEAT")
+      .map(row => (row.standing, row.place))
+    == [(:reused, :at(Span { first: 1, last: 2 })), (:awaited, :at(numbers.single(2)))]
+  expect standings("> ?, > ?, > 1 LOGON") == "? reused, ? unrecorded"
+  expect standings("> ?, > 1 dup LOGON, > 2 HEARTBEAT, < ?, > 3 HEARTBEAT") == ""
+}
+
 test "the gateway may acknowledge a declaration whose line is damaged" {
   damaged = "> ?, < 1 ACK REF=A, > 2 HEARTBEAT"
   expect standings(damaged) == "? unrecorded, A only_acknowledged"

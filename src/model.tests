@@ -82,6 +82,22 @@ fn is_wanted(believed: [Line], number: Int) -> Bool {
   false
 }
 
+// The warehouse's fresh numbers that a declaration with the gateway's mark may have had.
+fn reused_numbers(lines: [Line]) -> List<Int> {
+  var believed = List<Line>(), taken = List<Int>(), reused = List<Int>()
+  for line in lines {
+    if line.is_reversed() and not line.is_sent {
+      taken.push(max(highest(believed, true), taken.max() else 0) + 1)
+    } else if is_believed(believed, line) {
+      believed.push(line)
+      is_fresh = line.is_sent and not line.is_duplicate and line.body is not :filler(_)
+      if is_fresh and taken.has(line.number) { reused.push(line.number) }
+    }
+  }
+
+  reused
+}
+
 fn model_answer(lines: [Line], believed: [Line], number: Int) -> Text {
   if not is_wanted(believed, number) { return "" }
   first = original(believed, true, number) else return "unanswered"
@@ -92,7 +108,7 @@ fn model_answer(lines: [Line], believed: [Line], number: Int) -> Text {
   is_shared = lines.any(
     line => line.is_sent and line.number == number and line.is_business() and not line.is_reversed()
   )
-  if is_shared { "unanswered" } else { "skipped" }
+  if is_shared or reused_numbers(lines).has(number) { "unanswered" } else { "skipped" }
 }
 
 fn real_answer(result: resolve.Resolution, number: Int) -> Text {
@@ -131,7 +147,9 @@ fn compare(lines: [Line]) {
       == (number < result.received and not has_arrived)
     expect result.declarations.any(
       row => row.reference is none and row.place is :at(span) and span.first <= number <= span.last
-    ) == (number <= result.sent and original(believed, true, number) is none)
+    )
+      == ((number <= result.sent and original(believed, true, number) is none)
+        or reused_numbers(lines).has(number))
   }
 
   for reference in Reference.all {

@@ -23,6 +23,7 @@ spec fn skips_only_housekeeping(written: Message, sent: Counter) -> Bool {
       sent.originals.get(number) is some(original)
         and original.kind is :logon | :reset | :logout | :heartbeat | :request(_, _)
         and not sent.is_business(number)
+        and not sent.reused.holds(number)
     }
   }
 }

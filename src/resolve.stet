@@ -52,7 +52,7 @@ pub fn resolve(text: [u8]) -> Resolution {
     invariant index == 0 or (current.ordinal == index and current.reflects(all[index - 1]))
     invariant every done in all[..index] { reports_refusals(faults, done) }
     invariant register.papers == all[..index].flat_map(done => meaning.paperwork(done))
-    invariant every line in listings { line.reference is none and line.standing == :unrecorded }
+    invariant every line in listings { line.reference is none and line.standing.status is :missing }
     invariant every at, done in all[..index] { rules.lists_what_was_lost(listings, done, at + 1) }
 
     current = follow_series(index + 1, entries, edit register)

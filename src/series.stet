@@ -74,6 +74,8 @@ fn Series.report(edit self, line: Int, take problem: Problem) {
 fn Series.forget_requests(edit self) { @requested = NumberSet.new() }
 
 fn Series.follow_damage(edit self, line: Int, sender: Side, problem: Problem) -> Verdict {
+  edit counter = if sender is :warehouse { @sent } else { @received }
+  counter.count_damage()
   if sender is :warehouse { @is_count_in_doubt = true }
   @refuse(line, problem)
 }
