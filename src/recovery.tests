@@ -72,6 +72,17 @@ test "a number with no intact copy is neither resent nor skipped" {
   )
 }
 
+test "a request that reaches a damaged last line is left undone" {
+  expect_recovery(
+    "> 1 LOGON, > ?, < 1 RESEND FROM=1{each("", ", > 3 LOGON")}",
+    "> 1 dup GAPFILL TO=1",
+    [:unanswered(span(2, 2))],
+  )
+
+  // The line may not have been a message at all.
+  expect_recovery("> 1 LOGON, > ?, < 1 RESEND FROM=2, > 2 HEARTBEAT", "")
+}
+
 test "a number that a heartbeat shared with a declaration isn't skipped" {
   expect_recovery("> 1 HEARTBEAT, > 1 DECLARATION REF=A, < 1 RESEND FROM=1", "", [
     :unanswered(span(1, 1)),
