@@ -105,7 +105,7 @@ pub spec fn is_reused(entries: [Entry], side: Side, number: Int) -> Bool {
       and highest(earlier, side) < number <= reach(earlier, side))
 }
 
-// The gateway asked for this number after it was used, and the warehouse hasn't answered since.
+// The gateway asked for this number after it may have been used, and hasn't been answered since.
 pub spec fn is_wanted(entries: [Entry], number: Int) -> Bool {
   entry = entries.last() else return false
   earlier = entries[..entries.size - 1]
@@ -114,7 +114,7 @@ pub spec fn is_wanted(entries: [Entry], number: Int) -> Bool {
     if entry.sender is :gateway
         and message.kind is :request(first, last)
         and is_news(earlier, entry) {
-      if first <= number <= (last else number) and number <= highest(earlier, :warehouse) {
+      if first <= number <= (last else number) and number <= reach(earlier, :warehouse) {
         return true
       }
     }
