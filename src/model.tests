@@ -69,37 +69,35 @@ fn is_believed(earlier: [Line], line: Line) -> Bool {
   line.body is :filler(_) or first.body == line.body
 }
 
-fn is_wanted(believed: [Line], number: Int) -> Bool {
-  for at, line in reverse believed {
-    if line.is_sent and line.covers(number) { return false }
-    if not line.is_sent and line.body is :request(first, extra) {
-      is_repeat = original(believed[..at], false, line.number) is not none
-      is_in_range = first <= number <= first + (extra else numbers_tried)
-      if not is_repeat and is_in_range and number <= highest(believed[..at], true) { return true }
-    }
-  }
+// What the lines say of the warehouse's numbers. Its only damaged lines here are the declarations
+// that have the gateway's mark.
+data Numbering { wanted: Set<Int> = Set(), reused: Set<Int> = Set() }
 
-  false
-}
-
-// The warehouse's fresh numbers that a declaration with the gateway's mark may have had.
-fn reused_numbers(lines: [Line]) -> List<Int> {
-  var believed = List<Line>(), taken = List<Int>(), reused = List<Int>()
+fn numbering(lines: [Line]) -> Numbering {
+  var result = Numbering {}, believed = List<Line>(), damaged = List<Int>()
   for line in lines {
-    if line.is_reversed() and not line.is_sent {
-      taken.push(max(highest(believed, true), taken.max() else 0) + 1)
-    } else if is_believed(believed, line) {
-      believed.push(line)
-      is_fresh = line.is_sent and not line.is_duplicate and line.body is not :filler(_)
-      if is_fresh and taken.has(line.number) { reused.push(line.number) }
+    last_used = max(highest(believed, true), damaged.max() else 0)
+    if line.is_reversed() and not line.is_sent { damaged.push(last_used + 1) }
+    if not is_believed(believed, line) { continue }
+
+    if line.is_sent {
+      result.wanted.retain(number => not line.covers(number))
+      is_fresh = not line.is_duplicate and line.body is not :filler(_)
+      if is_fresh and damaged.has(line.number) { result.reused.add(line.number) }
+    } else if line.body is :request(first, extra)
+        and original(believed, false, line.number) is none {
+      last = extra.map(more => first + more) else last_used
+      for number in first..=min(last, last_used) { result.wanted.add(number) }
     }
+
+    believed.push(line)
   }
 
-  reused
+  result
 }
 
-fn model_answer(lines: [Line], believed: [Line], number: Int) -> Text {
-  if not is_wanted(believed, number) { return "" }
+fn model_answer(lines: [Line], believed: [Line], numbers: Numbering, number: Int) -> Text {
+  if not numbers.wanted.has(number) { return "" }
   first = original(believed, true, number) else return "unanswered"
   if first.is_business() {
     return Line { ..first, is_duplicate: true }.text().trim()[2..]
@@ -108,7 +106,7 @@ fn model_answer(lines: [Line], believed: [Line], number: Int) -> Text {
   is_shared = lines.any(
     line => line.is_sent and line.number == number and line.is_business() and not line.is_reversed()
   )
-  if is_shared or reused_numbers(lines).has(number) { "unanswered" } else { "skipped" }
+  if is_shared or numbers.reused.has(number) { "unanswered" } else { "skipped" }
 }
 
 fn real_answer(result: resolve.Resolution, number: Int) -> Text {
@@ -139,8 +137,9 @@ fn compare(lines: [Line]) {
       .map(fault => fault.line)
     == refused
 
+  numbers = numbering(lines)
   for number in 1..numbers_tried {
-    expect real_answer(result, number) == model_answer(lines, believed, number)
+    expect real_answer(result, number) == model_answer(lines, believed, numbers, number)
 
     has_arrived = believed.any(line => not line.is_sent and line.covers(number))
     expect result.gaps.any(gap => gap.first <= number <= gap.last)
@@ -149,7 +148,7 @@ fn compare(lines: [Line]) {
       row => row.reference is none and row.place is :at(span) and span.first <= number <= span.last
     )
       == ((number <= result.sent and original(believed, true, number) is none)
-        or reused_numbers(lines).has(number))
+        or numbers.reused.has(number))
   }
 
   for reference in Reference.all {

@@ -1,5 +1,5 @@
 // Both sides' numbering between two agreed resets. Reconnecting doesn't end a series.
-import ./counter { Counter, Verdict }
+import ./counter { Counter, Highest, Verdict }
 import ./faults { Fault, Problem }
 import ./journal { Entry, Side }
 import ./meaning
@@ -147,7 +147,7 @@ fn Series.follow_link(edit self, sender: Side, message: Message) {
 
 fn Series.follow_own_request(edit self, number: Number, first: Number, last: Number?) {
   @own_requests.add(numbers.single(number))
-  if span_requested(first, last, @received) is some(span) { @requested.add(span) }
+  if span_requested(first, last, @received.highest) is some(span) { @requested.add(span) }
 }
 
 fn Series.follow_gateway_request(edit self, line: Int, first: Number, last: Number?) {
@@ -157,7 +157,7 @@ fn Series.follow_gateway_request(edit self, line: Int, first: Number, last: Numb
     @is_count_in_doubt = true
   }
 
-  span = span_requested(first, last, @sent) else return
+  span = span_requested(first, last, @sent.reach) else return
   @wanted.add(span)
   @skipped.remove(span)
 
@@ -165,7 +165,7 @@ fn Series.follow_gateway_request(edit self, line: Int, first: Number, last: Numb
   if @own_requests.overlaps(span) { @forget_requests() }
 }
 
-// A request covers only the numbers that had been used when it was made.
-fn span_requested(first: Number, last: Number?, counter: Counter) -> Span? {
-  numbers.between(first, min(last else counter.highest, counter.highest))
+// A request covers only the numbers that may have been used when it was made.
+fn span_requested(first: Number, last: Number?, used: Highest) -> Span? {
+  numbers.between(first, min(last else used, used))
 }
