@@ -232,6 +232,12 @@ test "nothing is sent while a side may be counting from 1" {
   expect_recovery("{proposed}, {resumed}", "> 6 dup GAPFILL TO=6")
 }
 
+test "a new count that catches up with the old one isn't a return to it" {
+  monday = "> 1 LOGON, < 1 LOGON, > 2 DECLARATION REF=MON, < 2 ACK REF=MON"
+  tuesday = "> 1 LOGON RESET=Y, < ?, > 2 DECLARATION REF=TUE, < 2 HEARTBEAT, > 3 HEARTBEAT"
+  expect_recovery("{monday}, {tuesday}, < 3 RESEND FROM=2", "", [:reset_unsettled])
+}
+
 test "answers are in order of number, whatever order the journal has them in" {
   expect_recovery(
     "> 4 NOTICE, > 3 dup HEARTBEAT, > 1 dup NOTICE, > 2 dup HEARTBEAT, < 1 RESEND FROM=1",
