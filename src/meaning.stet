@@ -123,16 +123,39 @@ pub spec fn is_wanted(entries: [Entry], number: Int) -> Bool {
   is_wanted(earlier, number)
 }
 
-// The side proposed a reset that wasn't agreed, and hasn't sent a fresh number since.
+// The side proposed a reset that wasn't agreed, and hasn't gone back to its old count since.
 pub spec fn is_resetting(entries: [Entry], side: Side) -> Bool {
   entry = entries.last() else return false
   earlier = entries[..entries.size - 1]
   if entry.sender == side and entry.reading is :intact(message) and not message.is_duplicate {
-    if not is_old(earlier, entry) { return false }
-    if message.kind is :reset { return true }
+    if not is_old(earlier, entry) and not has_caught_up(earlier, side) { return false }
+    if is_old(earlier, entry) and message.kind is :reset { return true }
+  }
+
+  // The warehouse's half of the gateway's reset may be on a damaged line, before it or after it.
+  if side is :warehouse {
+    may_have_agreed = match entry.sender {
+      :warehouse => entry.reading is not :intact(_) and is_resetting(earlier, :gateway)
+      :gateway => refusal(earlier, entry) == :unagreed_reset and reach(earlier, side) > highest(earlier, side)
+    }
+
+    if may_have_agreed { return true }
   }
 
   is_resetting(earlier, side)
+}
+
+// After such a proposal, the side counted up to its highest number again. From then on, a fresh
+// number could belong to either count. Number 1 is only a logon in both.
+pub spec fn has_caught_up(entries: [Entry], side: Side) -> Bool {
+  entry = entries.last() else return false
+  earlier = entries[..entries.size - 1]
+  has_caught_up(earlier, side)
+    or (entry.sender == side
+      and entry.reading is :intact(message)
+      and not message.is_duplicate
+      and 1 < message.number == highest(earlier, side)
+      and is_resetting(earlier, side))
 }
 
 // A line of the warehouse's is damaged, and it hasn't sent a fresh number since.

@@ -238,6 +238,38 @@ test "a new count that catches up with the old one isn't a return to it" {
   expect_recovery("{monday}, {tuesday}, < 3 RESEND FROM=2", "", [:reset_unsettled])
 }
 
+type DayLength = Int where 1 <= it <= 6
+type Traffic = declaration | request | lost_request
+type NextDay = List<Traffic> where it.size <= 24
+
+test "whichever logon of a reset is damaged, nothing from before it is resent" (
+  sent_before: DayLength,
+  received_before: DayLength,
+  proposer: journal.Side,
+  damaged: journal.Side,
+  next_day: NextDay,
+) {
+  var shorthand = "> 1 LOGON, < 1 LOGON"
+  for number in 2..=sent_before { shorthand += ", > {number} DECLARATION REF=OLD{number}" }
+  for number in 2..=received_before { shorthand += ", < {number} HEARTBEAT" }
+  for side in journal.Side.all.sorted_by(side => Int(side != proposer)) {
+    shorthand += ", {side.mark} {if side == damaged { "?" } else { "1 LOGON RESET=Y" }}"
+  }
+
+  var sent = 1, received = 1
+  for traffic in next_day {
+    if traffic is :declaration {
+      sent += 1
+      shorthand += ", > {sent} DECLARATION REF=NEW{sent}"
+    } else {
+      received += 1
+      if traffic is :request { shorthand += ", < {received} RESEND FROM=1" }
+    }
+
+    expect not recovery_for(shorthand).messages.any(resent => resent.contents.contains("OLD"))
+  }
+}
+
 test "answers are in order of number, whatever order the journal has them in" {
   expect_recovery(
     "> 4 NOTICE, > 3 dup HEARTBEAT, > 1 dup NOTICE, > 2 dup HEARTBEAT, < 1 RESEND FROM=1",
