@@ -123,7 +123,7 @@ pub spec fn is_wanted(entries: [Entry], number: Int) -> Bool {
   is_wanted(earlier, number)
 }
 
-// The side proposed a reset that wasn't agreed, and hasn't gone back to its old count since.
+// The side may have begun a reset that wasn't agreed, and hasn't gone back to its old count since.
 pub spec fn is_resetting(entries: [Entry], side: Side) -> Bool {
   entry = entries.last() else return false
   earlier = entries[..entries.size - 1]
@@ -136,7 +136,8 @@ pub spec fn is_resetting(entries: [Entry], side: Side) -> Bool {
   if side is :warehouse {
     may_have_agreed = match entry.sender {
       :warehouse => entry.reading is not :intact(_) and is_resetting(earlier, :gateway)
-      :gateway => refusal(earlier, entry) == :unagreed_reset and reach(earlier, side) > highest(earlier, side)
+      :gateway =>
+        refusal(earlier, entry) == :unagreed_reset and reach(earlier, side) > highest(earlier, side)
     }
 
     if may_have_agreed { return true }
@@ -145,7 +146,7 @@ pub spec fn is_resetting(entries: [Entry], side: Side) -> Bool {
   is_resetting(earlier, side)
 }
 
-// After such a proposal, the side counted up to its highest number again. From then on, a fresh
+// After such a reset, the side counted up to its highest number again. From then on, a fresh
 // number could belong to either count. Number 1 is only a logon in both.
 pub spec fn has_caught_up(entries: [Entry], side: Side) -> Bool {
   entry = entries.last() else return false

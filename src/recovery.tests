@@ -238,6 +238,17 @@ test "a new count that catches up with the old one isn't a return to it" {
   expect_recovery("{monday}, {tuesday}, < 3 RESEND FROM=2", "", [:reset_unsettled])
 }
 
+test "a side that goes back before it has caught up is answered" {
+  expect_recovery(
+    "{day}, < 2 RESEND FROM=6, > 1 LOGON RESET=Y, > 2 HEARTBEAT, < 3 LOGON, > 7 HEARTBEAT",
+    "> 6 dup GAPFILL TO=6",
+  )
+  expect_recovery(
+    "> 1 LOGON, > 1 LOGON RESET=Y, < 1 LOGON, > 2 NOTICE, < 2 RESEND FROM=2",
+    "> 2 dup NOTICE",
+  )
+}
+
 type DayLength = Int where 1 <= it <= 6
 type Traffic = declaration | request | lost_request
 type NextDay = List<Traffic> where it.size <= 24

@@ -18,8 +18,12 @@ pub type Series {
   pub readonly requested: NumberSet = NumberSet.new(),
   // The numbers that the warehouse's own requests were sent under.
   own_requests: NumberSet = NumberSet.new(),
-  // The sides that proposed a reset that wasn't agreed, and haven't gone back to their old count.
+  // The sides that may have begun a reset that wasn't agreed, and haven't gone back to their old
+  // count.
   pub readonly resetting: Set<Side> = Set(),
+  // Those of them that have counted up to their highest number again, and so can't be seen to go
+  // back.
+  caught_up: Set<Side> = Set(),
   // Whether the warehouse may have used a higher number than the journal shows.
   pub readonly is_count_in_doubt: Bool = false,
   pub readonly is_logged_out: Bool = false,
@@ -42,6 +46,7 @@ pub spec fn Series.reflects(self, entries: [Entry]) -> Bool {
     and @received.reflects(entries, :gateway)
     and (every number: Number { @wanted.holds(number) == meaning.is_wanted(entries, number) })
     and (every side: Side { @resetting.has(side) == meaning.is_resetting(entries, side) })
+    and (every side: Side { @caught_up.has(side) == meaning.has_caught_up(entries, side) })
     and (@is_count_in_doubt or not meaning.ends_in_damage(entries))
     and reports_refusals(@faults, entries)
 }
@@ -76,7 +81,11 @@ fn Series.forget_requests(edit self) { @requested = NumberSet.new() }
 fn Series.follow_damage(edit self, line: Int, sender: Side, problem: Problem) -> Verdict {
   edit counter = if sender is :warehouse { @sent } else { @received }
   counter.count_damage()
-  if sender is :warehouse { @is_count_in_doubt = true }
+  if sender is :warehouse {
+    @is_count_in_doubt = true
+    if @resetting.has(:gateway) { @resetting.add(:warehouse) }  // The line may have agreed to it.
+  }
+
   @refuse(line, problem)
 }
 
@@ -105,7 +114,7 @@ fn Series.follow_message(
   edit counter = if sender is :warehouse { @sent } else { @received }
   verdict = counter.count(message, earlier)
   if verdict is :refused(problem) {
-    if problem is :unagreed_reset { @resetting.add(sender) }
+    if not message.is_duplicate { @follow_old_number(sender, message) }
     return @refuse(line, problem)
   }
 
@@ -135,9 +144,20 @@ fn Series.follow_message(
   verdict
 }
 
+fn Series.follow_old_number(edit self, sender: Side, message: Message) {
+  highest = if sender is :warehouse { @sent.highest } else { @received.highest }
+  if @resetting.has(sender) and 1 < message.number == highest { @caught_up.add(sender) }
+  if message.kind is :reset {
+    @resetting.add(sender)
+
+    // The gateway may be agreeing to a proposal whose line is damaged.
+    if @sent.reach > @sent.highest { @resetting.add(:warehouse) }
+  }
+}
+
 // Unlike a duplicate, a message with a fresh number shows how things stand now.
 fn Series.follow_link(edit self, sender: Side, message: Message) {
-  _ = @resetting.swap_remove(sender)
+  if not @caught_up.has(sender) { _ = @resetting.swap_remove(sender) }
   if sender is :warehouse { @is_count_in_doubt = false }
   if message.kind is :logon | :reset | :logout {
     @is_logged_out = message.kind is :logout
