@@ -238,6 +238,14 @@ test "a new count that catches up with the old one isn't a return to it" {
   expect_recovery("{monday}, {tuesday}, < 3 RESEND FROM=2", "", [:reset_unsettled])
 }
 
+test "nothing is resent across a reset whose two logons are on one line" {
+  monday = journal_of("> 1 LOGON, < 1 LOGON, > 2 DECLARATION REF=MON")
+  logons = journal_of("> 1 LOGON RESET=Y").trim() + journal_of("< 1 LOGON RESET=Y")
+  tuesday = journal_of("> 2 DECLARATION REF=TUE, > 3 HEARTBEAT, < 2 RESEND FROM=2")
+  expect resolve.resolve(monday + logons + tuesday).recovery
+    == Recovery { undone: [:reset_unsettled] }
+}
+
 test "a side that goes back before it has caught up is answered" {
   expect_recovery(
     "{day}, < 2 RESEND FROM=6, > 1 LOGON RESET=Y, > 2 HEARTBEAT, < 3 LOGON, > 7 HEARTBEAT",
