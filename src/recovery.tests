@@ -261,31 +261,43 @@ type DayLength = Int where 1 <= it <= 6
 type Traffic = declaration | request | lost_request
 type NextDay = List<Traffic> where it.size <= 24
 
-test "whichever logon of a reset is damaged, nothing from before it is resent" (
+type Mishap = first_torn | second_torn | joined(kept: u8)
+
+fn spoiled_logons(proposer: journal.Side, mishap: Mishap) -> Text {
+  (first, second) = if proposer is :warehouse { (">", "<") } else { ("<", ">") }
+  logon = "1 LOGON RESET=Y"
+  match mishap {
+    :first_torn => journal_of("{first} ?, {second} {logon}")
+    :second_torn => journal_of("{first} {logon}, {second} ?")
+    :joined(kept) => journal_of("{first} {logon}").trim().first_bytes(1 + Int(kept))
+      + journal_of("{second} {logon}")
+  }
+}
+
+test "however a reset's logons are damaged, nothing from before it is resent" (
   sent_before: DayLength,
   received_before: DayLength,
   proposer: journal.Side,
-  damaged: journal.Side,
+  mishap: Mishap,
   next_day: NextDay,
 ) {
-  var shorthand = "> 1 LOGON, < 1 LOGON"
-  for number in 2..=sent_before { shorthand += ", > {number} DECLARATION REF=OLD{number}" }
-  for number in 2..=received_before { shorthand += ", < {number} HEARTBEAT" }
-  for side in journal.Side.all.sorted_by(side => Int(side != proposer)) {
-    shorthand += ", {side.mark} {if side == damaged { "?" } else { "1 LOGON RESET=Y" }}"
-  }
+  var text = journal_of("> 1 LOGON, < 1 LOGON")
+  for number in 2..=sent_before { text += journal_of("> {number} DECLARATION REF=OLD{number}") }
+  for number in 2..=received_before { text += journal_of("< {number} HEARTBEAT") }
+  text += spoiled_logons(proposer, mishap)
 
   var sent = 1, received = 1
   for traffic in next_day {
     if traffic is :declaration {
       sent += 1
-      shorthand += ", > {sent} DECLARATION REF=NEW{sent}"
+      text += journal_of("> {sent} DECLARATION REF=NEW{sent}")
     } else {
       received += 1
-      if traffic is :request { shorthand += ", < {received} RESEND FROM=1" }
+      if traffic is :request { text += journal_of("< {received} RESEND FROM=1") }
     }
 
-    expect not recovery_for(shorthand).messages.any(resent => resent.contents.contains("OLD"))
+    expect not resolve.resolve(text).recovery.messages
+      .any(resent => resent.contents.contains("OLD"))
   }
 }
 
