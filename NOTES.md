@@ -29,7 +29,8 @@ SPEC.md is a brief, so these were decided here.
 - A line with neither `>` nor `<` counts as a damaged line of the warehouse's. So does a damaged `<` line with `> LEN=` or `TYPE=DECLARATION|` in it, since a line break may have been lost.
 - A declaration that's marked `<` counts as a damaged line of the warehouse's, and an acknowledgement that's marked `>` as one of the gateway's.
 - A proposed reset lapses if the other side sends a plain logon or a logout, or the proposer logs on again or sends anything but 2, 3 and so on. Messages that cross an agreed reset stay in their sender's series.
-- After a reset that wasn't agreed, nothing is written until the proposer goes back to its old count or a reset is agreed. A side that has counted up to its highest number again, if that's above 1, can't go back. If the reset is the gateway's, and a damaged line of the warehouse's may have been its other half, the warehouse has to go back too.
+- After a reset that wasn't agreed, nothing is written until the proposer goes back to its old count or a reset is agreed. A side that has counted up to its highest number again, if that's above 1, can't go back.
+- A damaged line of the warehouse's counts as its own such reset if the line shows `RESET=Y|`, or may have been the other half of the gateway's.
 - A gap filler in the journal that skips anything but housekeeping is a fault, but the other side is taken to have obeyed it. A declaration that it skipped is missing until it's acknowledged, asked for again or filed again.
 - The warehouse's own gap filler doesn't vouch for a number with no intact copy, which stays on the list as missing.
 - A declaration that's filed again with exactly the same contents is the same declaration, under any number or series. Different contents under the same reference are a fault, and later acknowledgements of that reference are matched to neither.

@@ -13,7 +13,12 @@ pub type Reading =
   | reversed(Message)  // It has one side's mark, but only the other side sends that type.
 
 // A line with no mark counts as the warehouse's, since it may have been a declaration.
-pub data Entry { line: Int, sender: Side, reading: Reading }
+pub data Entry {
+  line: Int,
+  sender: Side,
+  reading: Reading,
+  may_hide_reset: Bool = false,  // The line is damaged, but a reset's field can be seen in it.
+}
 
 pub spec fn is_in_order(entries: [Entry]) -> Bool {
   every later in 0..entries.size {
@@ -34,8 +39,9 @@ spec fn is_read_from(entry: Entry, text: [u8]) -> Bool {
     or any part in text.parts('>') { part.trim_start().starts_with("LEN=") }
   match entry.reading {
     :unmarked => not is_marked and entry.sender is :warehouse
-    :damaged(_) =>
-      is_marked and (entry.sender is :gateway) == (text.starts_with("<") and not may_hide_sent)
+    :damaged(_) => is_marked
+      and (entry.sender is :gateway) == (text.starts_with("<") and not may_hide_sent)
+      and entry.may_hide_reset == text.contains("RESET=Y|")
     :intact(read) => is_marked
       and (entry.sender is :gateway) == text.starts_with("<")
       and message.spells(text[1..].trim_start(), read)
@@ -99,6 +105,7 @@ fn parse_entry(line: Int, text: [u8]) -> Entry {
         line,
         sender: if has_sent { :warehouse } else { marked },
         reading: :damaged(damage),
+        may_hide_reset: text.contains("RESET=Y|"),
       }
     }
 

@@ -132,10 +132,11 @@ pub spec fn is_resetting(entries: [Entry], side: Side) -> Bool {
     if is_old(earlier, entry) and message.kind is :reset { return true }
   }
 
-  // The warehouse's half of the gateway's reset may be on a damaged line, before it or after it.
+  // The warehouse's half of a reset may be on a damaged line, before the gateway's or after it.
   if side is :warehouse {
     may_have_agreed = match entry.sender {
-      :warehouse => entry.reading is not :intact(_) and is_resetting(earlier, :gateway)
+      :warehouse => entry.reading is not :intact(_)
+        and (entry.may_hide_reset or is_resetting(earlier, :gateway))
       :gateway =>
         refusal(earlier, entry) == :unagreed_reset and reach(earlier, side) > highest(earlier, side)
     }

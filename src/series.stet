@@ -65,9 +65,9 @@ pub fn Series.follow(edit self, entry: Entry, earlier: ProofOnly<List<Entry>>) -
 
   match entry.reading {
     :intact(message) => @follow_message(entry.line, entry.sender, message, earlier)
-    :damaged(damage) => @follow_damage(entry.line, entry.sender, :damaged(damage))
-    :unmarked => @follow_damage(entry.line, entry.sender, :unmarked)
-    :reversed(_) => @follow_damage(entry.line, entry.sender, :reversed)
+    :damaged(damage) => @follow_damage(entry, :damaged(damage))
+    :unmarked => @follow_damage(entry, :unmarked)
+    :reversed(_) => @follow_damage(entry, :reversed)
   }
 }
 
@@ -78,15 +78,19 @@ fn Series.report(edit self, line: Int, take problem: Problem) {
 // Asking twice is harmless, so this is called whenever a request or its answer may have been lost.
 fn Series.forget_requests(edit self) { @requested = NumberSet.new() }
 
-fn Series.follow_damage(edit self, line: Int, sender: Side, problem: Problem) -> Verdict {
-  edit counter = if sender is :warehouse { @sent } else { @received }
-  counter.count_damage()
-  if sender is :warehouse {
-    @is_count_in_doubt = true
-    if @resetting.has(:gateway) { @resetting.add(:warehouse) }  // The line may have agreed to it.
+fn Series.follow_damage(edit self, entry: Entry, problem: Problem) -> Verdict {
+  match entry.sender {
+    :warehouse => {
+      @sent.count_damage()
+      @is_count_in_doubt = true
+
+      // The line may have been the warehouse's half of a reset.
+      if entry.may_hide_reset or @resetting.has(:gateway) { @resetting.add(:warehouse) }
+    }
+    :gateway => @received.count_damage()
   }
 
-  @refuse(line, problem)
+  @refuse(entry.line, problem)
 }
 
 // Whoever's line it seems to be, it may have held the answer to a request.
