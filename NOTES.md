@@ -8,6 +8,11 @@ SPEC.md is a brief, so these were decided here.
 - **Where does outstanding end and missing begin?** A declaration is outstanding while a resend can still deliver it, even if the gateway has said that it lacks it. It's missing when no resend can, so that a clerk has to act.
 - **What if the journal has no intact copy of a number that the gateway asks for?** It may have been a declaration, so it's neither resent nor skipped. The link then stays out of step until the line is restored or a reset is agreed.
 - **Should a stray line hold up the link?** Each damaged line of the warehouse's may have been a declaration under its next number, even if a logon then took that number. So the number is listed as missing and isn't skipped, until a clerk restores the line or puts `#` before it. That goes for a torn heartbeat or resend too. The alternative is to skip it, and only list it.
+- **Should a message name its sender inside its checksum?** As it is, housekeeping whose `>` and `<` are swapped is believed as the other side's, with no fault. A request may then take a number that's in use, a gap filler may skip one that was never sent, or a reset may be missed. Only a change to the protocol would close this.
+- **Should a comment be searched for messages?** It isn't, so that `#` can set aside any line. But if the line break after a comment is lost, so is the next message, with no fault, until a later number shows the gap. A journal with CR alone between its lines, and a comment first, reads as empty.
+- **Should any old number from the warehouse stop the recovery?** It's a fault, but requests are still answered from the originals. That resends the wrong declarations if there was a reset that damage has wholly hidden, or if the very line at which a new count caught up with the old one is damaged too.
+- **Should a proposed reset survive a lost or stray line?** If the proposer's next number isn't the one expected, the proposal lapses, and the other side's agreement is a fault. Nothing is then written until another reset is agreed.
+- **Does a request past the last number mean that the journal's end was lost?** It's a fault, and is listed as missing only until the warehouse sends a fresh number. After that, those numbers are trusted.
 
 ## Rules that must always hold
 1. A gap filler never skips a declaration, or a number that might have been one.

@@ -56,17 +56,17 @@ The journal has one message on each line, in the order that the warehouse saw th
 | `ACK` | `REF` | no | The gateway has that declaration. |
 | anything else | | no | Resent like a declaration, but not listed. |
 
-A reset is agreed when one side sends a `LOGON` with `SEQ=1` and `RESET=Y`, and the other answers with the same. Both then count in a new *series*, and nothing from the old one can be resent. NOTES.md has the finer rules.
+A reset is agreed when one side sends a `LOGON` with `SEQ=1` and `RESET=Y`, and the other answers with the same. Both then count in a new *series*, and nothing from the old one can be resent. If either logon's line is damaged, restore it or agree another reset, since nothing is safe to send. NOTES.md has the finer rules.
 
 ## What's proved and what's tested
 These are proved for any journal, by the numbers of the rules in NOTES.md. src/rules.stet and src/meaning.stet have the exact terms.
 
 1. A gap filler skips only numbers whose original in the current series is housekeeping, that no intact declaration has used, even wrongly, and that no damaged line may have had. Each damaged line is taken to have had at most one number, the next. That holds for the `TO` in the line that's written.
-2. A resend's line has its original's number and contents, the duplicate mark, and the right length and checksum. A new request takes a number above the warehouse's highest.
-3. Each number that was sent, or that a damaged line may have had, and that the gateway has asked for since, is resent or skipped if the journal allows it, and is otherwise left undone. No other number is. While a reset is unsettled, nothing is written, and that's left undone instead.
+2. A resend's line has its original's number and contents, the duplicate mark, and the right length and checksum. A new request takes a number above the warehouse's highest. That no two share a number, and that none is written while the count is in doubt, is only tested.
+3. Each number that was sent, or that a damaged line may have had, and that the gateway has asked for since, is resent or skipped if the journal allows it, and is otherwise left undone. No other number is. While a reset is unsettled, as NOTES.md defines it, nothing is written, and that's left undone instead. That this keeps back the old series when a reset's logons are damaged is only tested.
 4. An old number without the duplicate mark is a fault on its line. It moves neither counter, and it requests, answers and acknowledges nothing. Counting starts again only where one side proposed a reset, and the other agreed before it lapsed. That every agreed reset does count is only tested.
 5. Every line is read, unless it's blank or a comment. One with the wrong length or checksum is a fault, and counts for as little as an old number. A message is taken to have the number, mark, type, range and reference that its line gives. That a well-formed message is never refused is only tested, though its length and checksum are proved to pass.
-6. Each declaration with an intact line has its own line on the list. It's shown as acknowledged only if the gateway sent a believed acknowledgement of its reference, before any different declaration had that reference, and it always is if that came after it and wasn't a repeat. Of declarations that share a reference, at most one is. A number with no intact copy is listed as missing, and so is one that a damaged line of the warehouse's may have had. Whether any other declaration is outstanding or missing is only tested.
+6. Each declaration with an intact line has its own line on the list, and those with the same contents count as one. It's shown as acknowledged only if the gateway sent a believed acknowledgement of its reference, before any different declaration had that reference, and it always is if that came after it and wasn't a repeat. Where messages cross a reset, all of the old series counts as coming first. Of declarations that share a reference, at most one is. A number with no intact copy is listed as missing, and so is one that a damaged line of the warehouse's may have had. Whether any other declaration is outstanding or missing is only tested.
 7. At most one file is written, and only after it was checked against the journal's file and for holding a journal. The checks themselves are only tested, and another program could replace the file after them.
 
 It's also proved that no index, sum, lookup or range check in the program's own code can fail.
