@@ -246,3 +246,143 @@ test "nothing is cut from a long report, or from the saved messages" with scenar
     expect read_file("out") == resends
   })
 }
+
+const monday = "> 1 LOGON, < 1 LOGON, > 2 DECLARATION REF=GB-2001 GOODS=rum, < 2 ACK REF=GB-2001, "
+  + "> 3 LOGOUT, < 3 LOGOUT"
+
+const tuesday = "> 2 DECLARATION REF=GB-2002 GOODS=gin, < 2 HEARTBEAT, > 3 HEARTBEAT, "
+  + "< 3 HEARTBEAT, < 4 RESEND FROM=2"
+
+test "nothing is sent after both sides log on with number 1 and no reset" with scenarios {
+  with_journal(journal_of("{monday}, > 1 LOGON, < 1 LOGON, {tuesday}"), () => {
+    expect run_command("journal --out out") == CommandResult {
+      exit_code: 1,
+      stdout: """
+        Counters in series 1:
+          warehouse has reached 3
+          gateway has reached 4
+
+        Declarations:
+          missing       GB-2002       series 1, number 2: it was sent under an old number
+          acknowledged  GB-2001       series 1, number 2
+
+        Recovery messages: none
+
+        Left undone:
+          nothing is safe to send, since both sides have used old numbers and may be counting afresh
+
+        Faults:
+          line 7: old number 1 has no duplicate mark, and no reset was agreed
+          line 8: old number 1 has no duplicate mark, and no reset was agreed
+          line 9: old number 2 has no duplicate mark, and no reset was agreed
+          line 10: old number 2 has no duplicate mark, and no reset was agreed
+          line 11: old number 3 has no duplicate mark, and no reset was agreed
+          line 12: old number 3 has no duplicate mark, and no reset was agreed
+
+        """,
+    }
+
+    expect read_file("out") == ""
+  })
+}
+
+test "nothing is sent after damage hides both logons of a reset" with scenarios {
+  with_journal(journal_of(monday) + "> LEN=25|SE\n" + journal_of(tuesday), () => {
+    expect run_command("journal --out out") == CommandResult {
+      exit_code: 1,
+      stdout: """
+        Counters in series 1:
+          warehouse has reached 3
+          gateway has reached 4
+
+        Declarations:
+          missing       ?             series 1, after number 3: no intact copy, so it may have been a declaration
+          missing       GB-2002       series 1, number 2: it was sent under an old number
+          acknowledged  GB-2001       series 1, number 2
+
+        Recovery messages: none
+
+        Left undone:
+          nothing is safe to send, since both sides have used old numbers and may be counting afresh
+
+        Faults:
+          line 7: damaged message: it doesn't end with a SUM field
+          line 8: old number 2 has no duplicate mark, and no reset was agreed
+          line 9: old number 2 has no duplicate mark, and no reset was agreed
+          line 10: old number 3 has no duplicate mark, and no reset was agreed
+          line 11: old number 3 has no duplicate mark, and no reset was agreed
+
+        """,
+    }
+
+    expect read_file("out") == ""
+  })
+}
+
+test "an old number from only one side holds nothing up" with scenarios {
+  text = journal_of(
+    "> 1 LOGON, < 1 LOGON, > 2 DECLARATION REF=GB-2001 GOODS=rum, > 3 HEARTBEAT, > 2 LOGON, "
+      + "< 2 LOGOUT, > 4 LOGON, < 3 LOGON, < 4 RESEND FROM=2"
+  )
+
+  with_journal(text, () => {
+    expect run_command("journal") == CommandResult {
+      exit_code: 1,
+      stdout: """
+        Counters in series 1:
+          warehouse has reached 4
+          gateway has reached 4
+
+        Declarations:
+          outstanding   GB-2001       series 1, number 2: the gateway has asked for it again
+
+        Recovery messages:
+          > LEN=51|SEQ=2|DUP=Y|TYPE=DECLARATION|REF=GB-2001|GOODS=rum|SUM=85a1913d|
+          > LEN=30|SEQ=3|DUP=Y|TYPE=GAPFILL|TO=4|SUM=c4a6dc28|
+
+        Left undone: none
+
+        Faults:
+          line 5: old number 2 has no duplicate mark, and no reset was agreed
+
+        """,
+    }
+  })
+}
+
+test "an agreed reset clears the old numbers that both sides used" with scenarios {
+  text = journal_of(
+    "{monday}, > 1 LOGON, < 1 LOGON, {tuesday}, > 1 LOGON RESET=Y, < 1 LOGON RESET=Y, "
+      + "> 2 DECLARATION REF=GB-2003 GOODS=port, < 2 RESEND FROM=2"
+  )
+
+  with_journal(text, () => {
+    expect run_command("journal") == CommandResult {
+      exit_code: 1,
+      stdout: """
+        Counters in series 2:
+          warehouse has reached 2
+          gateway has reached 2
+
+        Declarations:
+          missing       GB-2002       series 1, number 2: it was sent under an old number
+          outstanding   GB-2003       series 2, number 2: the gateway has asked for it again
+          acknowledged  GB-2001       series 1, number 2
+
+        Recovery messages:
+          > LEN=52|SEQ=2|DUP=Y|TYPE=DECLARATION|REF=GB-2003|GOODS=port|SUM=2b29fa55|
+
+        Left undone: none
+
+        Faults:
+          line 7: old number 1 has no duplicate mark, and no reset was agreed
+          line 8: old number 1 has no duplicate mark, and no reset was agreed
+          line 9: old number 2 has no duplicate mark, and no reset was agreed
+          line 10: old number 2 has no duplicate mark, and no reset was agreed
+          line 11: old number 3 has no duplicate mark, and no reset was agreed
+          line 12: old number 3 has no duplicate mark, and no reset was agreed
+
+        """,
+    }
+  })
+}
