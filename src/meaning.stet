@@ -160,6 +160,17 @@ pub spec fn has_caught_up(entries: [Entry], side: Side) -> Bool {
       and is_resetting(earlier, side))
 }
 
+// The side has sent an old number with no duplicate mark, other than to propose a reset.
+pub spec fn has_used_old_number(entries: [Entry], side: Side) -> Bool {
+  entry = entries.last() else return false
+  earlier = entries[..entries.size - 1]
+  has_used_old_number(earlier, side)
+    or (entry.sender == side
+      and is_old(earlier, entry)
+      and entry.reading is :intact(message)
+      and message.kind is not :reset)
+}
+
 // A line of the warehouse's is damaged, and it hasn't sent a fresh number since.
 pub spec fn ends_in_damage(entries: [Entry]) -> Bool {
   entry = entries.last() else return false

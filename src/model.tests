@@ -124,9 +124,24 @@ fn real_answer(result: resolve.Resolution, number: Int) -> Text {
   answers
 }
 
+fn is_old(believed: [Line], line: Line) -> Bool {
+  not line.is_reversed() and not line.is_duplicate and not is_believed(believed, line)
+}
+
+fn without_old_numbers(lines: [Line], is_sent: Bool) -> List<Line> {
+  var kept = List<Line>(), believed = List<Line>()
+  for line in lines {
+    if line.is_sent != is_sent or not is_old(believed, line) { kept.push(line) }
+    if is_believed(believed, line) { believed.push(line) }
+  }
+
+  kept
+}
+
 fn compare(lines: [Line]) {
-  var believed = List<Line>(), refused = List<Int>()
+  var believed = List<Line>(), refused = List<Int>(), old_lines = List<Line>()
   for at, line in lines {
+    if is_old(believed, line) { old_lines.push(line) }
     if is_believed(believed, line) { believed.push(line) } else { refused.push(at + 1) }
   }
 
@@ -137,9 +152,17 @@ fn compare(lines: [Line]) {
       .map(fault => fault.line)
     == refused
 
+  may_be_afresh = old_lines.any(line => line.is_sent) and old_lines.any(line => not line.is_sent)
+  expect result.recovery.undone.has(:counting_afresh) == may_be_afresh
+  if may_be_afresh {
+    expect result.recovery.messages == [] and result.recovery.undone.size == 1
+  }
+
   numbers = numbering(lines)
   for number in 1..numbers_tried {
-    expect real_answer(result, number) == model_answer(lines, believed, numbers, number)
+    if not may_be_afresh {
+      expect real_answer(result, number) == model_answer(lines, believed, numbers, number)
+    }
 
     has_arrived = believed.any(line => not line.is_sent and line.covers(number))
     expect result.gaps.any(gap => gap.first <= number <= gap.last)
@@ -164,7 +187,11 @@ test "the resolver agrees with the model" (lines: Lines) {
   compare(lines)
 
   // Few random journals end with a request that's believed, so add one for everything.
-  compare(
+  asked =
     lines + [Line { is_sent: false, number: 10, is_duplicate: false, body: :request(1, none) }]
-  )
+  compare(asked)
+
+  // Most long ones have old numbers from both sides, and then nothing is answered.
+  compare(without_old_numbers(asked, is_sent: true))
+  compare(without_old_numbers(asked, is_sent: false))
 }

@@ -12,7 +12,11 @@ pub table Obstacle | reason: Str {
   out_of_numbers   | "the warehouse's numbers have run out, so a reset is needed"
 }
 
-pub type Undone = unanswered(Span) | not_requested(Span, Obstacle) | reset_unsettled
+pub type Undone =
+  | unanswered(Span)
+  | not_requested(Span, Obstacle)
+  | reset_unsettled
+  | counting_afresh
 
 pub data Recovery { messages: List<Message> = [], undone: List<Undone> = [] }
 

@@ -274,19 +274,16 @@ fn spoiled_logons(proposer: journal.Side, mishap: Mishap) -> Text {
   }
 }
 
-test "however a reset's logons are damaged, nothing from before it is resent" (
-  sent_before: DayLength,
-  received_before: DayLength,
-  proposer: journal.Side,
-  mishap: Mishap,
-  next_day: NextDay,
-) {
+fn old_day(sent: Int, received: Int) -> Text {
   var text = journal_of("> 1 LOGON, < 1 LOGON")
-  for number in 2..=sent_before { text += journal_of("> {number} DECLARATION REF=OLD{number}") }
-  for number in 2..=received_before { text += journal_of("< {number} HEARTBEAT") }
-  text += spoiled_logons(proposer, mishap)
+  for number in 2..=sent { text += journal_of("> {number} DECLARATION REF=OLD{number}") }
+  for number in 2..=received { text += journal_of("< {number} HEARTBEAT") }
+  text
+}
 
-  var sent = 1, received = 1
+// Both sides count on from `reached`.
+fn expect_nothing_old_resent(so_far: Str, reached: Int, next_day: NextDay) {
+  var text = copy so_far, sent = reached, received = reached
   for traffic in next_day {
     if traffic is :declaration {
       sent += 1
@@ -299,6 +296,36 @@ test "however a reset's logons are damaged, nothing from before it is resent" (
     expect not resolve.resolve(text).recovery.messages
       .any(resent => resent.contents.contains("OLD"))
   }
+}
+
+test "however a reset's logons are damaged, nothing from before it is resent" (
+  sent_before: DayLength,
+  received_before: DayLength,
+  proposer: journal.Side,
+  mishap: Mishap,
+  next_day: NextDay,
+) {
+  so_far = old_day(sent_before, received_before) + spoiled_logons(proposer, mishap)
+  expect_nothing_old_resent(so_far, 1, next_day)
+}
+
+type Restart = plain_logons | logons_lost | logons_torn
+type BusyDayLength = Int where 2 <= it <= 6
+
+test "however both sides come to count afresh, nothing from before is resent" (
+  sent_before: BusyDayLength,
+  received_before: BusyDayLength,
+  restart: Restart,
+  next_day: NextDay,
+) {
+  // With no logons to go by, it takes each side's number 2 to show the fresh count.
+  start = match restart {
+    :plain_logons => "> 1 LOGON, < 1 LOGON, > 2 HEARTBEAT, < 2 HEARTBEAT"
+    :logons_lost => "> 2 HEARTBEAT, < 2 HEARTBEAT"
+    :logons_torn => "> ?, < ?, > 2 HEARTBEAT, < 2 HEARTBEAT"
+  }
+
+  expect_nothing_old_resent(old_day(sent_before, received_before) + journal_of(start), 2, next_day)
 }
 
 test "answers are in order of number, whatever order the journal has them in" {

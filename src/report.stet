@@ -68,6 +68,8 @@ fn undone_line(undone: Undone) -> Text {
     :not_requested(span, obstacle) =>
       "can't ask for the gateway's {span.describe()}: {obstacle.reason}"
     :reset_unsettled => "nothing is safe to send until the proposed reset is agreed or given up"
+    :counting_afresh =>
+      "nothing is safe to send, since both sides have used old numbers and may be counting afresh"
   }
 }
 

@@ -24,7 +24,7 @@ pub fn resolve(text: [u8]) -> Resolution {
   spec all = resets.split(journal.parse(text))
   spec in_force = all[all.size - 1]
 
-  // Rules 1, 2 and 3.
+  // Rules 1, 2, 3 and 8.
   claim every written in result.recovery.messages {
     rules.skips_only_housekeeping(written, in_force) and rules.reuses_no_number(written, in_force)
   }

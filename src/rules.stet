@@ -37,10 +37,16 @@ spec fn can_be_answered(entries: [Entry], number: Int) -> Bool {
         or meaning.is_reused(entries, :warehouse, number)))
 }
 
-// Rule 3. A wanted number is given up only if it can't be answered, and no other is answered.
+// Rules 3 and 8. Unless the sides may be counting from 1 again, a wanted number is given up only if
+// it can't be answered, and no other is answered.
 pub spec fn answers_requests(recovery: Recovery, entries: [Entry]) -> Bool {
   if meaning.is_resetting(entries, :warehouse) or meaning.is_resetting(entries, :gateway) {
     return recovery.messages == [] and recovery.undone == [:reset_unsettled]
+  }
+
+  if meaning.has_used_old_number(entries, :warehouse)
+      and meaning.has_used_old_number(entries, :gateway) {
+    return recovery.messages == [] and recovery.undone == [:counting_afresh]
   }
 
   every number: Number {
