@@ -10,7 +10,6 @@ SPEC.md is a brief, so these were decided here.
 - **Should a stray line hold up the link?** Each damaged line of the warehouse's may have been a declaration under its next number, even if a logon then took that number. So the number is listed as missing and isn't skipped, until a clerk restores the line or puts `#` before it. That goes for a torn heartbeat or resend too. The alternative is to skip it, and only list it.
 - **Should a message name its sender inside its checksum?** As it is, housekeeping whose `>` and `<` are swapped is believed as the other side's, with no fault. A request may then take a number that's in use, a gap filler may skip one that was never sent, or a reset may be missed. Only a change to the protocol would close this.
 - **Should a comment be searched for messages?** It isn't, so that `#` can set aside any line. But if the line break after a comment is lost, so is the next message, with no fault, until a later number shows the gap. A journal with CR alone between its lines, and a comment first, reads as empty.
-- **Should any old number from the warehouse stop the recovery?** It's a fault, but requests are still answered from the originals. That resends the wrong declarations if there was a reset that damage has wholly hidden, or if the very line at which a new count caught up with the old one is damaged too.
 - **Should a proposed reset survive a lost or stray line?** If the proposer's next number isn't the one expected, the proposal lapses, and the other side's agreement is a fault. Nothing is then written until another reset is agreed.
 - **Does a request past the last number mean that the journal's end was lost?** It's a fault, and is listed as missing only until the warehouse sends a fresh number. After that, those numbers are trusted.
 
@@ -22,6 +21,7 @@ SPEC.md is a brief, so these were decided here.
 5. A message with the wrong length or checksum is reported as a fault, and isn't believed.
 6. Every declaration is on the list, and none is shown as acknowledged unless the gateway acknowledged it.
 7. The journal is never overwritten.
+8. No recovery message is written while both sides have used old numbers in the current series, and we're told why.
 
 ## Other rules
 - A journal begins at the start of a series. Any numbers before its first are treated as lost.
@@ -36,6 +36,7 @@ SPEC.md is a brief, so these were decided here.
 - A proposed reset lapses if the other side sends a plain logon or a logout, or the proposer logs on again or sends anything but 2, 3 and so on. Messages that cross an agreed reset stay in their sender's series.
 - After a reset that wasn't agreed, nothing is written until the proposer goes back to its old count or a reset is agreed. A side that has counted up to its highest number again, if that's above 1, can't go back.
 - A damaged line of the warehouse's counts as its own such reset if the line shows `RESET=Y|`, or may have been the other half of the gateway's.
+- For rule 8, a side has used an old number if it sent one in an intact message with no duplicate mark, other than a logon with `RESET=Y`. We're told even if nothing was asked for. While a reset is unsettled, that's the only reason given.
 - A gap filler in the journal that skips anything but housekeeping is a fault, but the other side is taken to have obeyed it. A declaration that it skipped is missing until it's acknowledged, asked for again or filed again.
 - The warehouse's own gap filler doesn't vouch for a number with no intact copy, which stays on the list as missing.
 - A declaration that's filed again with exactly the same contents is the same declaration, under any number or series. Different contents under the same reference are a fault, and later acknowledgements of that reference are matched to neither.

@@ -58,6 +58,11 @@ The journal has one message on each line, in the order that the warehouse saw th
 
 A reset is agreed when one side sends a `LOGON` with `SEQ=1` and `RESET=Y`, and the other answers with the same. Both then count in a new *series*, and nothing from the old one can be resent. If either logon's line is damaged, restore it or agree another reset, since nothing is safe to send. NOTES.md has the finer rules.
 
+## Getting going again
+**"Both sides have used old numbers and may be counting afresh."** The journal can't say which count the gateway means, so nothing is written for the rest of the series. If the sides did agree a reset, restore the lines of its two logons. Otherwise agree a reset now. Whatever wasn't acknowledged is then listed as missing, so check with customs before filing it again.
+
+A fresh count can go unseen if the journal shows old numbers from only one side. They're reported as faults, but requests are still answered from the old count, which may resend the wrong declaration. So find out why an old number was used before you send anything.
+
 ## What's proved and what's tested
 These are proved for any journal, by the numbers of the rules in NOTES.md. src/rules.stet and src/meaning.stet have the exact terms.
 

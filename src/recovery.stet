@@ -67,14 +67,17 @@ spec fn Recovery.accounts_for_requests(self, series: Series) -> Bool {
 
 pub fn plan(series: Series) -> Recovery {
   claim every written in result.messages { is_safe(written, series.sent) }
-  claim if series.resetting.is_empty() {
-    result.accounts_for_requests(series)
-  } else {
+  claim if not series.resetting.is_empty() {
     result.messages == [] and result.undone == [:reset_unsettled]
+  } else if series.may_be_counting_afresh() {
+    result.messages == [] and result.undone == [:counting_afresh]
+  } else {
+    result.accounts_for_requests(series)
   }
 
   // A side may be counting from 1 again, and then an old number would mean another message to it.
   if not series.resetting.is_empty() { return Recovery { undone: [:reset_unsettled] } }
+  if series.may_be_counting_afresh() { return Recovery { undone: [:counting_afresh] } }
 
   var recovery = answer_requests(series)
   recovery.request_gaps(series)

@@ -328,6 +328,32 @@ test "however both sides come to count afresh, nothing from before is resent" (
   expect_nothing_old_resent(old_day(sent_before, received_before) + journal_of(start), 2, next_day)
 }
 
+test "old numbers from both sides hold up everything, even if nothing was asked for" {
+  rest = each("", ", < 3 HEARTBEAT", ", > 7 LOGON, < 2 LOGON, < 3 RESEND FROM=1")
+  expect_recovery("{day}, > 6 HEARTBEAT, < 1 HEARTBEAT{rest}", "", [:counting_afresh])
+}
+
+test "a proposed reset, a duplicate or a damaged line isn't the other side's old number" {
+  other = each("< 1 LOGON RESET=Y", "< 1 dup HEARTBEAT", "< ?", "> 1 ACK REF=A")
+  expect_recovery(
+    "{day}, > 6 HEARTBEAT, {other}, < 3 RESEND FROM=6, < 2 dup NOTICE",
+    "> 6 dup GAPFILL TO=6",
+  )
+}
+
+test "an unsettled reset is the only reason given, while it lasts" {
+  proposed = "{day}, > 6 HEARTBEAT, < 1 HEARTBEAT, > 1 LOGON RESET=Y"
+  expect_recovery(proposed, "", [:reset_unsettled])
+  expect_recovery("{proposed}, > 7 HEARTBEAT", "", [:counting_afresh])
+}
+
+test "an old number that crosses a reset stays in the old series" {
+  expect_recovery(
+    "{day}, > 1 LOGON RESET=Y, < 1 HEARTBEAT, < 1 LOGON RESET=Y, > 1 HEARTBEAT, < 2 RESEND FROM=1",
+    "> 1 dup GAPFILL TO=1",
+  )
+}
+
 test "answers are in order of number, whatever order the journal has them in" {
   expect_recovery(
     "> 4 NOTICE, > 3 dup HEARTBEAT, > 1 dup NOTICE, > 2 dup HEARTBEAT, < 1 RESEND FROM=1",

@@ -24,6 +24,8 @@ pub type Series {
   // Those of them that have counted up to their highest number again, and so can't be seen to go
   // back.
   caught_up: Set<Side> = Set(),
+  // The sides that have sent an old number with no duplicate mark, other than to propose a reset.
+  used_old_number: Set<Side> = Set(),
   // Whether the warehouse may have used a higher number than the journal shows.
   pub readonly is_count_in_doubt: Bool = false,
   pub readonly is_logged_out: Bool = false,
@@ -47,6 +49,9 @@ pub spec fn Series.reflects(self, entries: [Entry]) -> Bool {
     and (every number: Number { @wanted.holds(number) == meaning.is_wanted(entries, number) })
     and (every side: Side { @resetting.has(side) == meaning.is_resetting(entries, side) })
     and (every side: Side { @caught_up.has(side) == meaning.has_caught_up(entries, side) })
+    and (every side: Side {
+      @used_old_number.has(side) == meaning.has_used_old_number(entries, side)
+    })
     and (@is_count_in_doubt or not meaning.ends_in_damage(entries))
     and reports_refusals(@faults, entries)
 }
@@ -55,6 +60,10 @@ pub fn Series.new(ordinal: Int) -> Series {
   claim result.ordinal == ordinal and result.reflects([])
 
   Series { ordinal }
+}
+
+pub fn Series.may_be_counting_afresh(self) -> Bool {
+  @used_old_number.has(:warehouse) and @used_old_number.has(:gateway)
 }
 
 // `earlier` is the entries that it has followed so far.
@@ -156,6 +165,8 @@ fn Series.follow_old_number(edit self, sender: Side, message: Message) {
 
     // The gateway may be agreeing to a proposal whose line is damaged.
     if @sent.reach > @sent.highest { @resetting.add(:warehouse) }
+  } else {
+    @used_old_number.add(sender)
   }
 }
 
