@@ -386,3 +386,31 @@ test "an agreed reset clears the old numbers that both sides used" with scenario
     }
   })
 }
+
+test "nothing is sent after a reset's logon that has lost its mark" with scenarios {
+  text =
+    journal_of("> 1 LOGON, < 1 LOGON, > 2 DECLARATION REF=GB-2001 GOODS=rum, < 2 RESEND FROM=2")
+  with_journal(text + journal_of("> 1 LOGON RESET=Y")[2..], () => {
+    expect run_command("journal") == CommandResult {
+      exit_code: 1,
+      stdout: """
+        Counters in series 1:
+          warehouse has reached 2
+          gateway has reached 2
+
+        Declarations:
+          missing       ?             series 1, after number 2: no intact copy, so it may have been a declaration
+          outstanding   GB-2001       series 1, number 2: the gateway has asked for it again
+
+        Recovery messages: none
+
+        Left undone:
+          nothing is safe to send until the proposed reset is agreed or given up
+
+        Faults:
+          line 5: damaged line: it doesn't begin with > or <
+
+        """,
+    }
+  })
+}
