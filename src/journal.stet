@@ -39,9 +39,8 @@ spec fn is_read_from(entry: Entry, text: [u8]) -> Bool {
     or any part in text.parts('>') { part.trim_start().starts_with("LEN=") }
   match entry.reading {
     :unmarked => not is_marked and entry.sender is :warehouse
-    :damaged(_) => is_marked
-      and (entry.sender is :gateway) == (text.starts_with("<") and not may_hide_sent)
-      and entry.may_hide_reset == text.contains("RESET=Y|")
+    :damaged(_) =>
+      is_marked and (entry.sender is :gateway) == (text.starts_with("<") and not may_hide_sent)
     :intact(read) => is_marked
       and (entry.sender is :gateway) == text.starts_with("<")
       and message.spells(text[1..].trim_start(), read)
@@ -65,6 +64,12 @@ spec fn has_possible_sender(entry: Entry, text: [u8]) -> Bool {
   }
 }
 
+// Any line whose message can't be read may be a reset's logon, whatever the damage is.
+spec fn notes_reset(entry: Entry, text: [u8]) -> Bool {
+  entry.may_hide_reset
+    == (entry.reading is not :intact(_) | :reversed(_) and text.contains("RESET=Y|"))
+}
+
 pub fn parse(journal: [u8]) -> List<Entry> {
   // Each line that isn't blank or a comment gives one entry, in order.
   spec lines = lines_of(journal)
@@ -81,6 +86,9 @@ pub fn parse(journal: [u8]) -> List<Entry> {
   // Rule 6: so no declaration is passed over as the gateway's.
   claim every entry in result { has_possible_sender(entry, lines[entry.line - 1].trim()) }
 
+  // Rule 3: so a reset isn't overlooked because of how its logon was damaged.
+  claim every entry in result { notes_reset(entry, lines[entry.line - 1].trim()) }
+
   var entries = List<Entry>(), line = 0
   for untrimmed in (journal.strip_prefix("\u{feff}") else journal).split('\n') {
     line += 1
@@ -93,7 +101,7 @@ pub fn parse(journal: [u8]) -> List<Entry> {
 
 fn parse_entry(line: Int, text: [u8]) -> Entry {
   claim result.line == line and is_read_from(result, text)
-  claim has_possible_sender(result, text)
+  claim has_possible_sender(result, text) and notes_reset(result, text)
 
   for marked in Side.all {
     framed = text.strip_prefix(marked.mark) else continue
