@@ -109,12 +109,7 @@ fn parse_entry(line: Int, text: [u8]) -> Entry {
       // If a line break was lost, a message of the warehouse's may follow one of the gateway's.
       has_sent = text.contains("TYPE=DECLARATION|")
         or text.split('>').any(part => part.trim_start().starts_with("LEN="))
-      return Entry {
-        line,
-        sender: if has_sent { :warehouse } else { marked },
-        reading: :damaged(damage),
-        may_hide_reset: text.contains("RESET=Y|"),
-      }
+      return unreadable(line, text, if has_sent { :warehouse } else { marked }, :damaged(damage))
     }
 
     // The mark is outside the checksum, and `>` is one bit away from `<`.
@@ -131,7 +126,11 @@ fn parse_entry(line: Int, text: [u8]) -> Entry {
     }
   }
 
-  Entry { line, sender: :warehouse, reading: :unmarked }
+  unreadable(line, text, :warehouse, :unmarked)
+}
+
+fn unreadable(line: Int, text: [u8], sender: Side, take reading: Reading) -> Entry {
+  Entry { line, sender, reading, may_hide_reset: text.contains("RESET=Y|") }
 }
 
 pub spec fn is_sent_line(line: [u8], sent: Message) -> Bool {
