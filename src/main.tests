@@ -414,3 +414,81 @@ test "nothing is sent after a reset's logon that has lost its mark" with scenari
     }
   })
 }
+
+test "a declaration that's joined to a comment is a fault, and is listed as missing"
+    with scenarios {
+  declaration = journal_of("> 2 DECLARATION REF=GB-2001 GOODS=rum")
+  with_journal(journal_of("> 1 LOGON, < 1 LOGON") + "# checked at 09:00{declaration}", () => {
+    expect run_command("journal") == CommandResult {
+      exit_code: 1,
+      stdout: """
+        Counters in series 1:
+          warehouse has reached 1
+          gateway has reached 1
+
+        Declarations:
+          missing       ?             series 1, after number 1: no intact copy, so it may have been a declaration
+
+        Recovery messages: none
+
+        Left undone: none
+
+        Faults:
+          line 3: damaged line: a message follows a comment, so a line break may have been lost
+
+        """,
+    }
+  })
+}
+
+test "a journal with a comment first and CR alone between its lines isn't empty" with scenarios {
+  text = "# Thursday\n" + journal_of("> 1 LOGON, < 1 LOGON, > 2 DECLARATION REF=GB-2001 GOODS=rum")
+  with_journal(text.replace("\n", "\r"), () => {
+    expect run_command("journal") == CommandResult {
+      exit_code: 1,
+      stdout: """
+        Counters in series 1:
+          warehouse has reached 0
+          gateway has reached 0
+
+        Declarations:
+          missing       ?             series 1, after number 0: no intact copy, so it may have been a declaration
+
+        Recovery messages: none
+
+        Left undone: none
+
+        Faults:
+          line 1: damaged line: a message follows a comment, so a line break may have been lost
+
+        """,
+    }
+  })
+}
+
+test "a comment may set one message aside, or quote a torn one" with scenarios {
+  text = "# Each line is > LEN=..|SEQ=..|TYPE=..|SUM=..|\n"
+    + journal_of("> 1 LOGON, < 1 LOGON, > 2 DECLARATION REF=GB-2001 GOODS=rum")
+    + "## {journal_of("> 2 HEARTBEAT")}# torn: > LEN=21|SEQ=3|TY\n"
+    + journal_of("< 2 ACK REF=GB-2001")
+
+  with_journal(text, () => {
+    expect run_command("journal") == CommandResult {
+      stdout: """
+        Counters in series 1:
+          warehouse has reached 2
+          gateway has reached 2
+
+        Declarations:
+          acknowledged  GB-2001       series 1, number 2
+
+        Recovery messages: none
+
+        Left undone: none
+
+        Faults: none
+
+        """,
+    }
+  })
+}
