@@ -30,7 +30,19 @@ spec fn lines_of(journal: [u8]) -> [[u8]] {
   (journal.strip_prefix("\u{feff}") else journal).parts('\n')
 }
 
-spec fn is_ignored(text: [u8]) -> Bool { text.size == 0 or text[0] == '#' }
+// A mark and an intact message come after something other than `#` and white space.
+spec fn hides_message(comment: [u8]) -> Bool {
+  opaque
+  any at in 0..comment.size {
+    comment[at] is '>' | '<'
+      and (any before in 0..at { comment[before] != '#' and not comment[before].is_space() })
+      and message.is_at_start(comment[at + 1..].trim_start())
+  }
+}
+
+spec fn is_ignored(text: [u8]) -> Bool {
+  text.size == 0 or (text[0] == '#' and not hides_message(text))
+}
 
 // The entry has the line's sender, and it has a message only if the line spells that message.
 spec fn is_read_from(entry: Entry, text: [u8]) -> Bool {
@@ -71,7 +83,7 @@ spec fn notes_reset(entry: Entry, text: [u8]) -> Bool {
 }
 
 pub fn parse(journal: [u8]) -> List<Entry> {
-  // Each line that isn't blank or a comment gives one entry, in order.
+  // Rule 9: each line gives one entry, in order, unless it's blank or a comment that hides nothing.
   spec lines = lines_of(journal)
   claim result.map(entry => entry.line)
     == range_list(1, lines.size + 1).filter(line => not is_ignored(lines[line - 1].trim()))

@@ -166,6 +166,12 @@ pub fn decode(framed: [u8]) -> Message {
   Message { number, is_duplicate: rest.starts_with("DUP=Y|"), kind, contents }
 }
 
+// The text begins with a message that `decode` accepts, whatever comes after it.
+pub spec fn is_at_start(text: [u8]) -> Bool {
+  opaque
+  any end in 0..=text.size { decode(text[..end]) succeeds }
+}
+
 type Field { tag: Str, value: Str }
 
 // Each field ends with a `|`, so the last part is empty.

@@ -261,7 +261,7 @@ type DayLength = Int where 1 <= it <= 6
 type Traffic = declaration | request | lost_request
 type NextDay = List<Traffic> where it.size <= 24
 
-type Mishap = first_torn | second_torn | joined(kept: u8) | marks_lost
+type Mishap = first_torn | second_torn | joined(kept: u8) | marks_lost | after_comment
 
 fn spoiled_logons(proposer: journal.Side, mishap: Mishap) -> Text {
   (first, second) = if proposer is :warehouse { (">", "<") } else { ("<", ">") }
@@ -272,6 +272,7 @@ fn spoiled_logons(proposer: journal.Side, mishap: Mishap) -> Text {
     :joined(kept) => journal_of("{first} {logon}").trim().first_bytes(1 + Int(kept))
       + journal_of("{second} {logon}")
     :marks_lost => journal_of("{first} {logon}")[1..] + journal_of("{second} {logon}")[1..]
+    :after_comment => "# a" + journal_of("{first} {logon}") + "# b" + journal_of("{second} {logon}")
   }
 }
 
