@@ -9,7 +9,6 @@ SPEC.md is a brief, so these were decided here.
 - **What if the journal has no intact copy of a number that the gateway asks for?** It may have been a declaration, so it's neither resent nor skipped. The link then stays out of step until the line is restored or a reset is agreed.
 - **Should a stray line hold up the link?** Each damaged line of the warehouse's may have been a declaration under its next number, even if a logon then took that number. So the number is listed as missing and isn't skipped, until a clerk restores the line or puts `#` before it. That goes for a torn heartbeat or resend too. The alternative is to skip it, and only list it.
 - **Should a message name its sender inside its checksum?** As it is, housekeeping whose `>` and `<` are swapped is believed as the other side's, with no fault. A request may then take a number that's in use, a gap filler may skip one that was never sent, or a reset may be missed. Only a change to the protocol would close this.
-- **Should a comment be searched for messages?** It isn't, so that `#` can set aside any line. But if the line break after a comment is lost, so is the next message, with no fault, until a later number shows the gap. A journal with CR alone between its lines, and a comment first, reads as empty.
 - **Should a proposed reset survive a lost or stray line?** If the proposer's next number isn't the one expected, the proposal lapses, and the other side's agreement is a fault. Nothing is then written until another reset is agreed.
 - **Does a request past the last number mean that the journal's end was lost?** It's a fault, and is listed as missing only until the warehouse sends a fresh number. After that, those numbers are trusted.
 
@@ -22,6 +21,7 @@ SPEC.md is a brief, so these were decided here.
 6. Every declaration is on the list, and none is shown as acknowledged unless the gateway acknowledged it.
 7. The journal is never overwritten.
 8. No recovery message is written while both sides have used old numbers in the current series, and we're told why.
+9. A comment never hides an intact message without a fault, unless that message comes first in it.
 
 ## Other rules
 - A journal begins at the start of a series. Any numbers before its first are treated as lost.
@@ -32,6 +32,7 @@ SPEC.md is a brief, so these were decided here.
 - A gap isn't asked for twice, unless the request or its answer may have been lost: after a logon or a logout, any line that isn't believed, a resend of a later number, or the gateway asking for a number that one of the warehouse's requests had.
 - No new request is written while the link is logged out, or while the warehouse's next number is in doubt. It's in doubt from a damaged line of its own, or a request past its last number, until it sends a fresh number.
 - A line with neither `>` nor `<` counts as a damaged line of the warehouse's. So does a damaged `<` line with `> LEN=` or `TYPE=DECLARATION|` in it, since a line break may have been lost.
+- A comment that's a fault by rule 9 counts as a line with no mark does, and nothing in it is believed. A message in a comment is intact if it follows a `>` or `<` and any white space, has the right length and checksum, and has valid fields. Anything may come after it.
 - A declaration that's marked `<` counts as a damaged line of the warehouse's, and an acknowledgement that's marked `>` as one of the gateway's.
 - A proposed reset lapses if the other side sends a plain logon or a logout, or the proposer logs on again or sends anything but 2, 3 and so on. Messages that cross an agreed reset stay in their sender's series.
 - After a reset that wasn't agreed, nothing is written until the proposer goes back to its old count or a reset is agreed. A side that has counted up to its highest number again, if that's above 1, can't go back.

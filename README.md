@@ -36,7 +36,7 @@ Run it once the link has logged on again. `--out` saves just the recovery messag
 It exits with 0 if all is well or the recovery messages are all that's needed, 1 if there's a fault, something missing or something left undone, 2 if the command line is wrong, `--out` names a journal or the journal can't be read, and 3 if the output can't be written.
 
 ## The protocol
-The journal has one message on each line, in the order that the warehouse saw them: `>` for sent and `<` for received. Blank lines and those that begin with `#` are ignored. A message is UTF-8, in `TAG=VALUE|` fields, and a value can't hold `|` or a line break. The fields come in this order:
+The journal has one message on each line, in the order that the warehouse saw them: `>` for sent and `<` for received. Blank lines are ignored. So are comments, which begin with `#`, unless a `>` or `<` and an intact message come after something other than `#` and white space. A message is UTF-8, in `TAG=VALUE|` fields, and a value can't hold `|` or a line break. The fields come in this order:
 
 | Field | Meaning |
 |-|-|
@@ -62,6 +62,8 @@ A reset is agreed when one side sends a `LOGON` with `SEQ=1` and `RESET=Y`, and 
 **"Both sides have used old numbers and may be counting afresh."** The journal can't say which count the gateway means, so nothing is written for the rest of the series. If the sides did agree a reset, restore the lines of its two logons. Otherwise agree a reset now. Whatever wasn't acknowledged is then listed as missing, so check with customs before filing it again.
 
 A fresh count can go unseen if the journal shows old numbers from only one side. They're reported as faults, but requests are still answered from the old count, which may resend the wrong declaration. So find out why an old number was used before you send anything.
+
+**"A message follows a comment."** Nothing on that line is believed. Put back the line break before each message's `>` or `<`, or turn each lone CR into a line feed. If a note only quotes the message, move it to a line of its own with just `#` before its mark. `#` sets aside one message, so give each its own line.
 
 ## What's proved and what's tested
 These are proved for any journal, by the numbers of the rules in NOTES.md. src/rules.stet and src/meaning.stet have the exact terms.

@@ -3,6 +3,7 @@ import ./message { Damage, Number }
 
 pub type Problem =
   | unmarked
+  | joined_to_comment
   | reversed
   | damaged(Damage)
   | old_number(Number)
@@ -17,6 +18,8 @@ pub data Fault { line: Int, problem: Problem }
 pub fn Problem.describe(self) -> Text {
   match self {
     :unmarked => "damaged line: it doesn't begin with > or <"
+    :joined_to_comment =>
+      "damaged line: a message follows a comment, so a line break may have been lost"
     :reversed => "damaged line: a declaration has to be marked >, and an acknowledgement <"
     :damaged(damage) => "damaged message: {damage.describe()}"
     :old_number(number) => "old number {number} has no duplicate mark, and no reset was agreed"

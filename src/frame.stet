@@ -8,6 +8,7 @@ pub type FrameError =
   | wrong_length(stated: Int, actual: Int)
   | wrong_checksum(stated: u32, actual: u32)
 
+const decimal_digits = ascii_set("0123456789")
 const checksum_digits = 8
 const trailer_size = "SUM=".size + checksum_digits + "|".size
 
@@ -58,6 +59,20 @@ fn stated_checksum(trailer: [u8]) -> u32? {
 }
 
 fn stated_length(header: [u8]) -> Int? { (try header.strip_prefix("LEN=")).parse_digits(10) }
+
+// The start of the text, up to where its LEN field says that a message ends.
+pub fn first_in(text: [u8]) -> [u8]? {
+  claim if result is some(framed) { framed.size <= text.size and framed == text[..framed.size] }
+  claim every end in 0..=text.size {
+    if is_intact(text[..end]) { result == text[..end] }
+  }
+
+  if not text.starts_with("LEN=") { return none }
+  header = text[..text.skip("LEN=".size, decimal_digits)]
+  length = try stated_length(header)
+  around = header.size + "|".size + trailer_size
+  if length > text.size - around { none } else { text[..around + length] }
+}
 
 // Returns the body, if the length and the checksum are both right.
 pub fn unwrap(framed: [u8]) -> [u8] {

@@ -10,9 +10,11 @@ pub type Reading =
   | intact(Message)
   | damaged(Damage)
   | unmarked
+  | joined_to_comment
   | reversed(Message)  // It has one side's mark, but only the other side sends that type.
 
-// A line with no mark counts as the warehouse's, since it may have been a declaration.
+// A line that doesn't begin with a mark counts as the warehouse's, since it may have been a
+// declaration.
 pub data Entry {
   line: Int,
   sender: Side,
@@ -50,7 +52,8 @@ spec fn is_read_from(entry: Entry, text: [u8]) -> Bool {
   may_hide_sent = text.contains("TYPE=DECLARATION|")
     or any part in text.parts('>') { part.trim_start().starts_with("LEN=") }
   match entry.reading {
-    :unmarked => not is_marked and entry.sender is :warehouse
+    :unmarked => not is_marked and not text.starts_with("#") and entry.sender is :warehouse
+    :joined_to_comment => text.starts_with("#") and entry.sender is :warehouse
     :damaged(_) =>
       is_marked and (entry.sender is :gateway) == (text.starts_with("<") and not may_hide_sent)
     :intact(read) => is_marked
@@ -72,7 +75,8 @@ spec fn has_possible_sender(entry: Entry, text: [u8]) -> Bool {
     } else {
       read.kind is not :declaration(_)
     }
-    :damaged(_) | :unmarked => entry.sender is :warehouse or not text.contains("TYPE=DECLARATION|")
+    :damaged(_) | :unmarked | :joined_to_comment =>
+      entry.sender is :warehouse or not text.contains("TYPE=DECLARATION|")
   }
 }
 
@@ -105,10 +109,25 @@ pub fn parse(journal: [u8]) -> List<Entry> {
   for untrimmed in (journal.strip_prefix("\u{feff}") else journal).split('\n') {
     line += 1
     text = untrimmed.trim()
-    if not text.is_empty() and not text.starts_with("#") { entries.push(parse_entry(line, text)) }
+    if text.is_empty() or (text.starts_with("#") and not has_joined_message(text)) { continue }
+    entries.push(parse_entry(line, text))
   }
 
   entries
+}
+
+// A message that comes first in a comment was set aside on purpose.
+fn has_joined_message(comment: [u8]) -> Bool {
+  claim result == hides_message(comment)
+
+  first = comment.find_where(byte => byte != '#' and not byte.is_space()) else return false
+  for at in first + 1..comment.size {
+    if comment[at] is '>' | '<' and message.starts_intact(comment[at + 1..].trim_start()) {
+      return true
+    }
+  }
+
+  false
 }
 
 fn parse_entry(line: Int, text: [u8]) -> Entry {
@@ -138,7 +157,12 @@ fn parse_entry(line: Int, text: [u8]) -> Entry {
     }
   }
 
-  unreadable(line, text, :warehouse, :unmarked)
+  unreadable(
+    line,
+    text,
+    :warehouse,
+    if text.starts_with("#") { :joined_to_comment } else { :unmarked },
+  )
 }
 
 fn unreadable(line: Int, text: [u8], sender: Side, take reading: Reading) -> Entry {

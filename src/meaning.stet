@@ -51,6 +51,7 @@ pub spec fn copied_from(earlier: [Entry], entry: Entry) -> Message? {
 pub spec fn refusal(earlier: [Entry], entry: Entry) -> Problem? {
   match entry.reading {
     :unmarked => :unmarked
+    :joined_to_comment => :joined_to_comment
     :reversed(_) => :reversed
     :damaged(damage) => :damaged(damage)
     :intact(message) => if is_old(earlier, entry) {

@@ -172,6 +172,14 @@ pub spec fn is_at_start(text: [u8]) -> Bool {
   any end in 0..=text.size { decode(text[..end]) succeeds }
 }
 
+pub fn starts_intact(text: [u8]) -> Bool {
+  claim result == is_at_start(text)
+
+  framed = frame.first_in(text) else return false
+  _ = decode(framed) catch _ { return false }
+  true
+}
+
 type Field { tag: Str, value: Str }
 
 // Each field ends with a `|`, so the last part is empty.

@@ -76,6 +76,7 @@ pub fn Series.follow(edit self, entry: Entry, earlier: ProofOnly<List<Entry>>) -
     :intact(message) => @follow_message(entry.line, entry.sender, message, earlier)
     :damaged(damage) => @follow_damage(entry, :damaged(damage))
     :unmarked => @follow_damage(entry, :unmarked)
+    :joined_to_comment => @follow_damage(entry, :joined_to_comment)
     :reversed(_) => @follow_damage(entry, :reversed)
   }
 }
