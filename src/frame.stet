@@ -10,7 +10,7 @@ pub type FrameError =
 
 const decimal_digits = ascii_set("0123456789")
 const checksum_digits = 8
-const trailer_size = "SUM=".size + checksum_digits + "|".size
+pub const trailer_size = "SUM=".size + checksum_digits + "|".size
 
 pub fn FrameError.describe(self) -> Text {
   match self {
@@ -69,6 +69,7 @@ pub fn first_in(text: [u8]) -> [u8]? {
 
   if not text.starts_with("LEN=") { return none }
   header = text[..text.skip("LEN=".size, decimal_digits)]
+  if text.get(header.size) != '|' { return none }
   length = try stated_length(header)
   around = header.size + "|".size + trailer_size
   if length > text.size - around { none } else { text[..around + length] }

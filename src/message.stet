@@ -155,7 +155,7 @@ pub fn Message.encode(self) -> Text {
 }
 
 pub fn decode(framed: [u8]) -> Message {
-  claim if succeeds { spells(framed, result) }
+  claim if succeeds { spells(framed, result) and lacks_numbering(result.contents) }
 
   bytes = frame.unwrap(framed) catch error { fail Damage.frame(error) }
   body = bytes.utf8() else fail Damage.not_utf8
@@ -176,8 +176,21 @@ pub fn starts_intact(text: [u8]) -> Bool {
   claim result == is_at_start(text)
 
   framed = frame.first_in(text) else return false
+  if not is_numbered_once(framed) { return false }
   _ = decode(framed) catch _ { return false }
   true
+}
+
+// Unlike a checksum, this stops where another message may begin. So a line with many false starts
+// isn't read to its end for each of them.
+fn is_numbered_once(framed: [u8]) -> Bool {
+  claim if decode(framed) succeeds { result }
+
+  (_, some(after_length)) = framed.cut('|') else return false
+  body = after_length.slice(0, after_length.size - frame.trailer_size) else return false
+  (numbering, some(rest)) = body.cut('|') else return false
+  proof parts_join("DUP=Y", '|', rest.strip_prefix("DUP=Y|") else rest)
+  numbering.starts_with("SEQ=") and not rest.split('|').any(field => field.starts_with("SEQ="))
 }
 
 type Field { tag: Str, value: Str }
@@ -190,9 +203,15 @@ spec fn are_fields_of(fields: [Field], contents: [u8]) -> Bool {
   }
 }
 
+spec fn lacks_numbering(contents: [u8]) -> Bool {
+  every part in contents.parts('|') { not part.starts_with("SEQ=") }
+}
+
 fn split_fields(contents: Str) -> List<Field> {
   claim if succeeds { are_fields_of(result, contents) }
-  claim if succeeds { not contents.starts_with("DUP=Y|") }
+  claim if succeeds {
+    not contents.starts_with("DUP=Y|") and lacks_numbering(contents)
+  }
 
   joined = contents.strip_suffix("|") else fail Damage.not_fields
   var fields = List<Field>()
@@ -238,7 +257,7 @@ fn range_end(first: Number, digits: Str) -> Number {
 
 fn read_kind(number: Number, contents: Str) -> Kind {
   claim if succeeds {
-    means(contents, result) and not contents.starts_with("DUP=Y|")
+    means(contents, result) and not contents.starts_with("DUP=Y|") and lacks_numbering(contents)
   }
 
   claim if succeeds and result is :gap_filler(last) { number <= last }

@@ -55,3 +55,23 @@ check(
     [],
     1, "missing", len(odd) + 1,  # The first series lacks its number 1.
 )
+
+check(
+    "a comment comes first, and CR alone ends each line",
+    ["# Thursday\r"] + [line(">", n, declaration(n)).replace("\n", "\r") for n in odd],
+    [],
+    1, "missing", 1,
+)
+
+# Each LEN reaches far ahead, so reading that far for every one would take too long.
+starts = range(1_000_000, -1, -1)
+for after_length in ["|SEQ=1|", "|", ""]:
+    size = len(f"> LEN={0:09}{after_length}")
+    check(
+        f"a comment is full of false starts that end in {after_length!r}",
+        ["# Thursday"]
+        + [f"> LEN={n * size + len(after_length[1:]):09}{after_length}" for n in starts]
+        + ["SUM=00000000|\n"],
+        [],
+        0, "missing", 0,
+    )
