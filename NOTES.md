@@ -1,16 +1,7 @@
 # Notes
 
 ## Open questions about the spec
-SPEC.md is a brief, so these were decided here.
-
-- **What does the protocol look like?** It's invented here, and README.md gives it. The input is the warehouse's own journal of what it sent and received.
-- **Whose recovery messages are written?** Only the warehouse's, since it can't speak for the gateway. The gateway's side is brought into step by asking it for the numbers that never arrived.
-- **Where does outstanding end and missing begin?** A declaration is outstanding while a resend can still deliver it, even if the gateway has said that it lacks it. It's missing when no resend can, so that a clerk has to act.
-- **What if the journal has no intact copy of a number that the gateway asks for?** It may have been a declaration, so it's neither resent nor skipped. The link then stays out of step until the line is restored or a reset is agreed.
-- **Should a stray line hold up the link?** Each damaged line of the warehouse's may have been a declaration under its next number, even if a logon then took that number. So the number is listed as missing and isn't skipped, until a clerk restores the line or puts `#` before it. That goes for a torn heartbeat or resend too. The alternative is to skip it, and only list it.
-- **Should a message name its sender inside its checksum?** As it is, housekeeping whose `>` and `<` are swapped is believed as the other side's, with no fault. A request may then take a number that's in use, a gap filler may skip one that was never sent, or a reset may be missed. Only a change to the protocol would close this.
-- **Should a proposed reset survive a lost or stray line?** If the proposer's next number isn't the one expected, the proposal lapses, and the other side's agreement is a fault. Nothing is then written until another reset is agreed.
-- **Does a request past the last number mean that the journal's end was lost?** It's a fault, and is listed as missing only until the warehouse sends a fresh number. After that, those numbers are trusted.
+- **Should a message that has lost its mark be noticed in a comment?** It isn't, since the owner's rule looks for a `>` or `<` and ignores all other comments. So rule 9 covers only a message that still has its mark.
 
 ## Rules that must always hold
 1. A gap filler never skips a declaration, or a number that might have been one.
@@ -44,3 +35,14 @@ SPEC.md is a brief, so these were decided here.
 - An acknowledgement of a reference that the journal doesn't have gets its own line on the list.
 - `--out` won't replace a file that has `LEN=` on any line but an intact recovery message's, or that it can't read. That protects a journal that was piped in, or named as `--out` by mistake.
 - The report replaces control characters, so send the messages from `--out`, which has their exact bytes.
+
+### Decided by the owner
+- The protocol is the one that README.md gives, and doesn't change. The input is the warehouse's own journal of what it sent and received.
+- Only the warehouse's recovery messages are written, since it can't speak for the gateway. The gateway's side is brought into step by asking it for the numbers that never arrived.
+- A declaration is outstanding while a resend can still deliver it, even if the gateway has said that it lacks it. It's missing when no resend can, so that a clerk has to act.
+- A number that the gateway asks for, and that has no intact copy, is neither resent nor skipped. The link then stays out of step until the line is restored or a reset is agreed.
+- A stray line may hold up the link. Each damaged line of the warehouse's, even a torn heartbeat or resend, may have been a declaration under its next number, even if a logon then took that number. So the number is listed as missing and isn't skipped, until a clerk restores the line or sets it aside with `#`.
+- A message doesn't name its sender inside its checksum, so housekeeping whose `>` and `<` are swapped is believed as the other side's, with no fault. A request may then take a number that's in use, a gap filler may skip one that was never sent, or a reset may be missed.
+- Old numbers from only one side are faults, but hold nothing up. Requests are still answered from the originals, even though that side may be counting afresh.
+- A proposed reset doesn't survive a lost or stray line. If the proposer's next number isn't the one expected, the proposal lapses, and the other side's agreement is a fault. Nothing is then written until another reset is agreed.
+- A request past the last number is a fault, and is listed as missing only until the warehouse sends a fresh number. After that, those numbers are trusted.

@@ -70,16 +70,18 @@ These are proved for any journal, by the numbers of the rules in NOTES.md. src/r
 
 1. A gap filler skips only numbers whose original in the current series is housekeeping, that no intact declaration has used, even wrongly, and that no damaged line may have had. Each damaged line is taken to have had at most one number, the next. That holds for the `TO` in the line that's written.
 2. A resend's line has its original's number and contents, the duplicate mark, and the right length and checksum. A new request takes a number above the warehouse's highest. That no two share a number, and that none is written while the count is in doubt, is only tested.
-3. Each number that was sent, or that a damaged line may have had, and that the gateway has asked for since, is resent or skipped if the journal allows it, and is otherwise left undone. No other number is. While a reset is unsettled, as NOTES.md defines it, nothing is written, and that's left undone instead. That this keeps back the old series when a reset's logons are damaged is only tested.
+3. Each number that was sent, or that a damaged line may have had, and that the gateway has asked for since, is resent or skipped if the journal allows it, and is otherwise left undone. No other number is. While a reset is unsettled, as NOTES.md defines it, nothing is written, and that's left undone instead. The same goes while rule 8 applies. That these keep back the old series when a reset's logons are damaged is only tested.
 4. An old number without the duplicate mark is a fault on its line. It moves neither counter, and it requests, answers and acknowledges nothing. Counting starts again only where one side proposed a reset, and the other agreed before it lapsed. That every agreed reset does count is only tested.
-5. Every line is read, unless it's blank or a comment. One with the wrong length or checksum is a fault, and counts for as little as an old number. A message is taken to have the number, mark, type, range and reference that its line gives. That a well-formed message is never refused is only tested, though its length and checksum are proved to pass.
+5. Every line is read, unless it's blank or a comment that rule 9 lets pass. One with the wrong length or checksum is a fault, and counts for as little as an old number. A message is taken to have the number, mark, type, range and reference that its line gives. That a well-formed message is never refused is only tested, though its length and checksum are proved to pass.
 6. Each declaration with an intact line has its own line on the list, and those with the same contents count as one. It's shown as acknowledged only if the gateway sent a believed acknowledgement of its reference, before any different declaration had that reference, and it always is if that came after it and wasn't a repeat. Where messages cross a reset, all of the old series counts as coming first. Of declarations that share a reference, at most one is. A number with no intact copy is listed as missing, and so is one that a damaged line of the warehouse's may have had. Whether any other declaration is outstanding or missing is only tested.
 7. At most one file is written, and only after it was checked against the journal's file and for holding a journal. The checks themselves are only tested, and another program could replace the file after them.
+8. Once each side has sent an intact message with an old number and no duplicate mark in the current series, other than a reset's logon, there are no recovery messages. The one thing left undone is that, or else an unsettled reset.
+9. A comment is a fault, and isn't believed, exactly when a `>` or `<`, any white space and an intact message come after something other than `#` and white space. An intact message here is one that the program would accept on a line of its own, with the right mark.
 
 It's also proved that no index, sum, lookup or range check in the program's own code can fail.
 
-The proofs of rules 1 to 6 stop at the result, and at the text of the recovery messages. Only tested: that the command prints that result and saves that text, the exit code, the order of the messages, asking for the gateway's gaps, the series and number on a declaration's line, and the faults for a skipped declaration, a request that goes too far and a reused reference. The tests include slow models of a series and of resets, a simulated gateway on a link that loses messages, and large journals.
+The proofs of all but rule 7 stop at the result, and at the text of the recovery messages. Only tested: that the command prints that result and saves that text, the exit code, the order of the messages, asking for the gateway's gaps, the series and number on a declaration's line, and the faults for a skipped declaration, a request that goes too far and a reused reference. The tests include slow models of a series and of resets, a simulated gateway on a link that loses messages, and large journals.
 
-A line's `>` or `<` is outside its checksum, so damage that turns one into the other is seen only on a declaration or an acknowledgement. Damage that turns it into `#` isn't seen.
+A line's `>` or `<` is outside its checksum, so damage that turns one into the other is seen only on a declaration or an acknowledgement. Damage that turns it into `#` isn't seen, and nor is a message that has both lost its mark and been joined to a comment.
 
 The journal is held in memory, which takes about seven times its size. Four million lines (230 MB) take about 6 seconds.

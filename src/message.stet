@@ -189,6 +189,8 @@ fn is_numbered_once(framed: [u8]) -> Bool {
   (_, some(after_length)) = framed.cut('|') else return false
   body = after_length.slice(0, after_length.size - frame.trailer_size) else return false
   (numbering, some(rest)) = body.cut('|') else return false
+
+  // The fields are those of the contents, after any duplicate mark.
   proof parts_join("DUP=Y", '|', rest.strip_prefix("DUP=Y|") else rest)
   numbering.starts_with("SEQ=") and not rest.split('|').any(field => field.starts_with("SEQ="))
 }

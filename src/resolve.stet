@@ -31,7 +31,7 @@ pub fn resolve(text: [u8]) -> Resolution {
 
   claim rules.answers_requests(result.recovery, in_force)
 
-  // Rules 4 and 5, in every series.
+  // Rules 4, 5 and 9, in every series.
   claim every entries in all { reports_refusals(result.faults, entries) }
   claim result.series == all.size
     and result.sent == meaning.highest(in_force, :warehouse)
