@@ -76,7 +76,7 @@ These are proved for any journal, by the numbers of the rules in NOTES.md. src/r
 6. Each declaration with an intact line has its own line on the list, and those with the same contents count as one. It's shown as acknowledged only if the gateway sent a believed acknowledgement of its reference, before any different declaration had that reference, and it always is if that came after it and wasn't a repeat. Where messages cross a reset, all of the old series counts as coming first. Of declarations that share a reference, at most one is. A number with no intact copy is listed as missing, and so is one that a damaged line of the warehouse's may have had. Whether any other declaration is outstanding or missing is only tested.
 7. At most one file is written, and only after it was checked against the journal's file and for holding a journal. The checks themselves are only tested, and another program could replace the file after them.
 8. Once each side has sent an intact message with an old number and no duplicate mark in the current series, other than a reset's logon, there are no recovery messages. The one thing left undone is that, or else an unsettled reset.
-9. A comment is a fault, and isn't believed, exactly when a `>` or `<`, any white space and an intact message come after something other than `#` and white space. An intact message here is one that the program would accept on a line of its own, with the right mark.
+9. A comment is a fault, and isn't believed, if a `>` or `<`, any white space and an intact message come after something other than `#` and white space. Any other comment isn't read. An intact message here is one that the program would accept on a line of its own, with the right mark.
 
 It's also proved that no index, sum, lookup or range check in the program's own code can fail.
 
