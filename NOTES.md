@@ -1,7 +1,8 @@
 # Notes
 
 ## Open questions about the spec
-- **Should a message that has lost its mark be noticed in a comment?** It isn't, since the owner's rule looks for a `>` or `<` and ignores all other comments. So rule 9 covers only a message that still has its mark.
+- **Should a new filing wait while a damaged line may have had its number?** It doesn't. Once the warehouse has sent a fresh number, a new filing takes the next, as a request does, even if there were more damaged lines before it than numbers since. The `?` stays on the list.
+- **Should a missing declaration be filed again if its reference was acknowledged before the journal's first intact copy?** It is, if it's named, since its own line says missing. That acknowledgement has a separate line, and may be for a damaged line with other contents.
 
 ## Rules that must always hold
 1. A gap filler never skips a declaration, or a number that might have been one.
@@ -13,6 +14,8 @@
 7. The journal is never overwritten.
 8. No recovery message is written while both sides have used old numbers in the current series, and we're told why.
 9. A comment never hides an intact message without a fault, unless that message comes first in it.
+10. A declaration is filed again only if we named it and it's listed as missing, and then just once, with its exact contents, under a number above every other in its series so far. If a named one isn't filed, we're told why.
+11. Customs' list never makes a declaration acknowledged. Neither `--confirmed` nor `--refile` changes a resend, a gap filler or a request.
 
 ## Other rules
 - A journal begins at the start of a series. Any numbers before its first are treated as lost.
@@ -29,20 +32,25 @@
 - After a reset that wasn't agreed, nothing is written until the proposer goes back to its old count or a reset is agreed. A side that has counted up to its highest number again, if that's above 1, can't go back.
 - A damaged line of the warehouse's counts as its own such reset if the line shows `RESET=Y|`, or may have been the other half of the gateway's. A declaration that's only marked wrongly isn't searched for `RESET=Y|`, since its checksum shows that it's no logon.
 - For rule 8, a side has used an old number if it sent one in an intact message with no duplicate mark, other than a logon with `RESET=Y`. We're told even if nothing was asked for. While a reset is unsettled, that's the only reason given.
-- A gap filler in the journal that skips anything but housekeeping is a fault, but the other side is taken to have obeyed it. A declaration that it skipped is missing until it's acknowledged, asked for again or filed again.
+- A gap filler in the journal that skips anything but housekeeping is a fault, but the other side is taken to have obeyed it. A declaration that it skipped is missing until it's acknowledged, confirmed, asked for again or filed again.
 - The warehouse's own gap filler doesn't vouch for a number with no intact copy, which stays on the list as missing.
 - A declaration that's filed again with exactly the same contents is the same declaration, under any number or series. Different contents under the same reference are a fault, and later acknowledgements of that reference are matched to neither.
 - An acknowledgement of a reference that the journal doesn't have gets its own line on the list.
-- `--out` won't replace a file that has `LEN=` on any line but an intact recovery message's, or that it can't read. That protects a journal that was piped in, or named as `--out` by mistake.
+- Customs' list confirms only a missing declaration whose reference isn't shared. The journal's reference has to match exactly, in case too, so one with white space around it can't be confirmed.
+- In customs' list, LF or CR ends a line, and white space is Unicode's. A line that isn't UTF-8 is ignored, but a list with UTF-16's byte order mark counts as one that can't be read.
+- New filings come after all other recovery messages, in their order on the list, which also decides who gets the last numbers. Each other named reference is left undone once, after all else and in the order named, with the first reason that applies.
+- While a reset is unsettled or rule 8 applies, nothing is filed again, and that one reason stands for every named reference. Confirming still works.
+- `--out` won't replace a file that has `LEN=` on any line but an intact resend, gap filler or request, or that it can't read. That protects a journal that was piped in, or named as `--out` by mistake, and a new filing, of which the file may be the only record.
 - The report replaces control characters, so send the messages from `--out`, which has their exact bytes.
 
 ### Decided by the owner
 - The protocol is the one that README.md gives, and doesn't change. The input is the warehouse's own journal of what it sent and received.
 - Only the warehouse's recovery messages are written, since it can't speak for the gateway. The gateway's side is brought into step by asking it for the numbers that never arrived.
-- A declaration is outstanding while a resend can still deliver it, even if the gateway has said that it lacks it. It's missing when no resend can, so that a clerk has to act.
+- A declaration is outstanding while a resend can still deliver it, even if the gateway has said that it lacks it. It's missing when no resend can, so that a clerk has to act, unless customs' list confirms it.
 - A number that the gateway asks for, and that has no intact copy, is neither resent nor skipped. The link then stays out of step until the line is restored or a reset is agreed.
 - A stray line may hold up the link. Each damaged line of the warehouse's, even a torn heartbeat or resend, may have been a declaration under its next number, even if a logon then took that number. So the number is listed as missing and isn't skipped, until a clerk restores the line or sets it aside with `#`.
 - A message doesn't name its sender inside its checksum, so housekeeping whose `>` and `<` are swapped is believed as the other side's, with no fault. A request may then take a number that's in use, a gap filler may skip one that was never sent, or a reset may be missed.
 - Old numbers from only one side are faults, but hold nothing up. Requests are still answered from the originals, even though that side may be counting afresh.
 - A proposed reset doesn't survive a lost or stray line. If the proposer's next number isn't the one expected, the proposal lapses, and the other side's agreement is a fault. Nothing is then written until another reset is agreed.
 - A request past the last number is a fault, and is listed as missing only until the warehouse sends a fresh number. After that, those numbers are trusted.
+- A message with no mark stays unnoticed in a comment, so rule 9 covers only one that still has its mark.
