@@ -9,11 +9,12 @@ import ./rules
 import ./series { Series }
 
 // In the order that a clerk needs them.
-pub type Status = missing | outstanding | acknowledged
+pub type Status = missing | outstanding | confirmed | acknowledged
 
 pub table Standing  | status: Status | note: Str {
   acknowledged      | :acknowledged  | ""
   only_acknowledged | :acknowledged  | "the journal has no intact copy"
+  confirmed         | :confirmed     | "customs has it, but the gateway never acknowledged it"
   awaited           | :outstanding   | "not acknowledged yet"
   wanted            | :outstanding   | "the gateway has asked for it again"
   cut_off           | :missing       | "a reset came before any acknowledgement"
@@ -170,19 +171,33 @@ fn Declaration.standing(self, current: Series) -> Standing {
   if @held_under.any(number => current.wanted.has(number)) { :wanted } else { :awaited }
 }
 
-pub fn Register.list(self, current: Series) -> List<Listing> {
+// Like an acknowledgement, customs' list gives only a reference, so it can't match a shared one.
+fn Register.listing(
+  self,
+  declaration: Declaration,
+  current: Series,
+  confirmed: Set<Text>,
+) -> Listing {
+  standing = declaration.standing(current)
+  shares_reference = @by_reference.get(declaration.reference) is some(:several)
+  is_confirmed =
+    standing.status is :missing and not shares_reference and confirmed.has(declaration.reference)
+
+  Listing {
+    standing: if is_confirmed { :confirmed } else { standing },
+    reference: declaration.reference,
+    series: declaration.series,
+    place: :at(numbers.single(declaration.number)),
+    shares_reference,
+  }
+}
+
+pub fn Register.list(self, current: Series, confirmed: Set<Text>) -> List<Listing> {
   claim rules.lists_every_declaration(result, @papers)
   claim rules.invents_no_acknowledgement(result, @papers)
   claim rules.acknowledges_each_reference_once(result)
 
-  recorded = @by_contents.map((_, declaration) => Listing {
-    standing: declaration.standing(current),
-    reference: declaration.reference,
-    series: declaration.series,
-    place: :at(numbers.single(declaration.number)),
-    shares_reference: @by_reference.get(declaration.reference) is some(:several),
-  })
-
+  recorded = @by_contents.map((_, declaration) => @listing(declaration, current, confirmed))
   unmatched = @unmatched.map((reference, series) => Listing {
     standing: :only_acknowledged,
     reference,

@@ -111,3 +111,35 @@ test "a declaration that's filed twice can be delivered under either number" {
   // A resend isn't another filing.
   expect list_for("{twice}, > 2 dup {a}").map(row => row.place) == [:at(numbers.single(3))]
 }
+
+fn with_confirmed(shorthand: Str, references: [Text]) -> Text {
+  resolve.resolve(journal_of(shorthand), confirmed: Set.of(references)).declarations
+    .map(row => "{row.reference else "?"} {row.standing.name}")
+    .join(", ")
+}
+
+test "customs' list confirms a declaration, however it went missing" {
+  lost = each("{sent}, {reset}", "{sent}, > 2 dup GAPFILL TO=2", "> 1 LOGON, > 1 {a}")
+  expect with_confirmed(lost, ["A"]) == "A confirmed"
+  expect with_confirmed(lost, ["a", "A1", "B"]) == standings(lost)
+}
+
+test "customs' list changes no other line" {
+  shorthand = each(
+    sent,
+    "{sent}, < 2 RESEND FROM=2",
+    "{sent}, < 2 ACK REF=A, {reset}",
+    "{sent}, > 3 DECLARATION REF=A KG=6, {reset}",
+    "{sent}, {reset}, > 2 {a}",
+    "> ?, < 1 ACK REF=A",
+  )
+
+  expect resolve.resolve(journal_of(shorthand), confirmed: Set.of(["A", "?"]))
+    == resolve.resolve(journal_of(shorthand))
+}
+
+test "the confirmed are listed between the outstanding and the acknowledged" {
+  shorthand = "{sent}, < 2 ACK REF=A, > 3 DECLARATION REF=B, > 4 DECLARATION REF=C, {reset}, "
+    + "> 2 DECLARATION REF=D"
+  expect with_confirmed(shorthand, ["B"]) == "C cut_off, D awaited, B confirmed, A acknowledged"
+}

@@ -1,18 +1,20 @@
-// resend-resolver JOURNAL [--out FILE]
+// resend-resolver JOURNAL [--confirmed FILE] [--out FILE]
 //
 // This is the only module that uses files or the terminal.
 must only panic explicitly
 
 import cli
 import io
+import ./customs
 import ./journal
 import ./report
 import ./resolve
 
 // Works out what brings a warehouse and its customs gateway back into step.
 data Options {
-  journal: cli.File,  // the messages that the warehouse sent and received
-  out: cli.File?,     // save the recovery messages here, as lines for the journal
+  journal: cli.File,     // the messages that the warehouse sent and received
+  confirmed: cli.File?,  // customs' list of the references that it has, one on each line
+  out: cli.File?,        // save the recovery messages here, as lines for the journal
 }
 
 Options is cli.Cli { journal as "JOURNAL", out as "-o --out" }
@@ -28,6 +30,8 @@ fn stop(outcome: Outcome, error: io.Error) -> u8 {
   io.report(outcome.exit_code, "resend-resolver: {error}")
 }
 
+fn refuse(reason: LogLine) -> u8 { cli.report(cli.invalid("resend-resolver", reason)) }
+
 // A journal that's piped in can't be traced to its file, so this goes by what the file holds.
 fn holds_a_journal(path: Path) -> Bool {
   stat = io.stat(path) else return false
@@ -39,9 +43,17 @@ fn main() -> u8 {
   claim never uses files except [files.read, io.save_or_print]
   claim io.save_or_print.calls.size <= 1
   claim before io.save_or_print(out, _) {
-    (any io.is_same_file(checked, source) returned is_same {
-      not is_same and out == checked and any io.reader(opened) returned _ { opened == source }
-    }) and any holds_a_journal(checked) returned is_journal { not is_journal and out == checked }
+    io.reader returned _
+      and any holds_a_journal(checked) returned is_journal { not is_journal and out == checked }
+  }
+
+  // That goes for each file that it has read, or checking customs' list alone would do.
+  claim before io.save_or_print(out, _) {
+    every io.reader(opened) returned _ {
+      any io.is_same_file(checked, source) returned is_same {
+        not is_same and out == checked and opened == source
+      }
+    }
   }
 
   options = cli.read<Options>("resend-resolver") catch e { return cli.report(e) }
@@ -50,18 +62,32 @@ fn main() -> u8 {
       return stop(:cannot_start, e)
     }
 
-    if is_journal {
-      return cli.report(cli.invalid("resend-resolver", "--out is the journal"))
+    if is_journal { return refuse("--out is the journal") }
+    if options.confirmed is some(list) {
+      is_list = io.is_same_file(out.path(), list.path()) catch e { return stop(:cannot_start, e) }
+      if is_list { return refuse("--out is the --confirmed list") }
     }
 
     is_occupied = holds_a_journal(out.path()) catch e { return stop(:cannot_start, e) }
-    if is_occupied {
-      return cli.report(cli.invalid("resend-resolver", "--out holds a journal"))
+    if is_occupied { return refuse("--out holds a journal") }
+  }
+
+  var confirmed = Set<Text>()
+  if options.confirmed is some(list) {
+    is_journal = io.is_same_file(list.path(), options.journal.path()) catch e {
+      return stop(:cannot_start, e)
+    }
+
+    if is_journal { return refuse("--confirmed is the journal") }
+
+    listed = io.reader(list.path()).read_all() catch e { return stop(:cannot_start, e) }
+    confirmed = customs.references_in(listed) catch _ {
+      return refuse("--confirmed is in UTF-16, so save it as UTF-8")
     }
   }
 
   text = io.reader(options.journal.path()).read_all() catch e { return stop(:cannot_start, e) }
-  resolution = resolve.resolve(text)
+  resolution = resolve.resolve(text, confirmed)
   if options.out is some(out) {
     io.save_or_print(out.path(), add => add(report.recovery_file(resolution))) catch e {
       return stop(:output_lost, e)

@@ -492,3 +492,57 @@ test "a comment may set one message aside, or quote a torn one" with scenarios {
     }
   })
 }
+
+const rum = "DECLARATION REF=GB-3001 GOODS=rum LITRES=40"
+const logons = "> 1 LOGON, < 1 LOGON"
+const reset = "> 1 LOGON RESET=Y, < 1 LOGON RESET=Y"
+
+test "a declaration that customs has no longer needs a clerk" with scenarios {
+  with_journal(journal_of("{logons}, > 2 {rum}, {reset}"), () => {
+    write_file("customs", "GB-3001\n")
+    expect run_command("journal").exit_code == 1
+    expect run_command("journal --confirmed customs") == CommandResult {
+      stdout: """
+        Counters in series 2:
+          warehouse has reached 1
+          gateway has reached 1
+
+        Declarations:
+          confirmed     GB-3001       series 1, number 2: customs has it, but the gateway never acknowledged it
+
+        Recovery messages: none
+
+        Left undone: none
+
+        Faults: none
+
+        """,
+    }
+  })
+}
+
+test "nothing is written if customs' list can't be read, or is one of the other files"
+    with scenarios {
+  (list, reason) = each(
+    ("nowhere", "no such file or folder"),
+    (".", "folder"),
+    ("wide", "--confirmed is in UTF-16"),
+    ("./journal", "--confirmed is the journal"),
+    ("./out", "--out is the --confirmed list"),
+  )
+
+  with_journal(example, () => {
+    write_file("wide", [0xff, 0xfe, 'A', 0])
+    write_file("out", "GB-1002\n")
+    result = run_command("journal --confirmed {list} --out out")
+    expect result.exit_code == 2 and result.stdout == "" and result.stderr.contains(reason)
+    expect read_file("out") == "GB-1002\n" and read_file("journal") == example
+  })
+}
+
+test "a list that's missing isn't made by naming it as --out" with scenarios {
+  with_journal(example, () => {
+    expect run_command("journal --confirmed out --out out").exit_code == 2
+    expect read_file("out") is none
+  })
+}

@@ -19,7 +19,8 @@ pub data Resolution {
   faults: List<Fault>,
 }
 
-pub fn resolve(text: [u8]) -> Resolution {
+// `confirmed` is the references that customs has.
+pub fn resolve(text: [u8], confirmed: Set<Text> = Set()) -> Resolution {
   // `resets.split` and `journal.parse` have their own claims.
   spec all = resets.split(journal.parse(text))
   spec in_force = all[all.size - 1]
@@ -60,7 +61,7 @@ pub fn resolve(text: [u8]) -> Resolution {
     faults.extend(current.faults)
   }
 
-  listings.append(register.list(current))
+  listings.append(register.list(current, confirmed))
   listings.sort_by(listing => Int(listing.standing.status))
   faults.extend(register.faults)
   faults.sort_by(fault => fault.line)

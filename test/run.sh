@@ -44,6 +44,25 @@ expect_exit 1 "$PROGRAM" piped --out /dev/stdout
 expect_text out 'warehouse has reached 2'
 "$PROGRAM" piped --out /dev/stdout | grep -F 'warehouse has reached 2' > /dev/null
 
+expect_exit 2 "$PROGRAM" damaged --confirmed hard-link
+expect_text err '--confirmed is the journal'
+
+echo GB-1 > customs
+ln -s customs customs-link
+expect_exit 2 "$PROGRAM" piped --confirmed customs-link --out customs
+expect_text err '--out is the --confirmed list'
+expect_text customs GB-1
+
+cat > skipped <<'END'
+> LEN=32|SEQ=1|TYPE=DECLARATION|REF=GB-1|SUM=30baa6e8|
+> LEN=30|SEQ=1|DUP=Y|TYPE=GAPFILL|TO=1|SUM=ac9b6302|
+END
+cat customs | expect_exit 1 "$PROGRAM" skipped --confirmed /dev/stdin
+expect_text out 'confirmed     GB-1 '
+
+# Both can't be read from one pipe.
+cat skipped | expect_exit 2 "$PROGRAM" /dev/stdin --confirmed /dev/stdin
+
 expect_exit 2 "$PROGRAM" missing
 expect_text err 'no such file or folder'
 
