@@ -33,6 +33,7 @@ pub data Listing {
   series: Int,
   place: Place,
   shares_reference: Bool = false,
+  refiled_as: Number? = none,  // the number of its new filing among the recovery messages
 }
 
 // `series` and `number` say where it was last sent, leaving out a faulty copy of a good one.
@@ -161,6 +162,11 @@ pub fn Register.note_received(edit self, series: Int, received: Message, verdict
     some(:several) => {}
     none => @unmatched[reference] = series
   }
+}
+
+// Returns none unless exactly one declaration has the reference.
+pub fn Register.sole_contents(self, reference: Text) -> Text? {
+  if @by_reference.get(reference) is some(:one(contents)) { contents } else { none }
 }
 
 fn Declaration.standing(self, current: Series) -> Standing {

@@ -180,7 +180,8 @@ pub fn sent_line(sent: Message) -> Text {
   "{Side.warehouse.mark} {sent.encode()}"
 }
 
-// True if the text has any trace of a message, even a damaged one, that isn't a recovery message.
+// True if the text has any trace of a message, even a damaged one, that isn't a resend, a gap
+// filler or a request. So a new filing counts, since the text may be the only record of it.
 pub fn is_more_than_recovery(text: [u8]) -> Bool {
   text.split('\n').any(line => line.contains("LEN=") and not is_recovery_line(line.trim()))
 }

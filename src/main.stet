@@ -1,4 +1,4 @@
-// resend-resolver JOURNAL [--confirmed FILE] [--out FILE]
+// resend-resolver JOURNAL [--confirmed FILE] [--refile REF]... [--out FILE]
 //
 // This is the only module that uses files or the terminal.
 must only panic explicitly
@@ -14,10 +14,13 @@ import ./resolve
 data Options {
   journal: cli.File,     // the messages that the warehouse sent and received
   confirmed: cli.File?,  // customs' list of the references that it has, one on each line
+  refile: List<Text>,    // file the missing declaration with this reference again
   out: cli.File?,        // save the recovery messages here, as lines for the journal
 }
 
-Options is cli.Cli { journal as "JOURNAL", out as "-o --out" }
+Options is cli.Cli {
+  journal as "JOURNAL", refile as "--refile REF", out as "-o --out"
+}
 
 table Outcome     | exit_code: u8 {
   clean           | 0
@@ -69,7 +72,7 @@ fn main() -> u8 {
     }
 
     is_occupied = holds_a_journal(out.path()) catch e { return stop(:cannot_start, e) }
-    if is_occupied { return refuse("--out holds a journal") }
+    if is_occupied { return refuse("--out holds a journal or a new filing") }
   }
 
   var confirmed = Set<Text>()
@@ -87,7 +90,7 @@ fn main() -> u8 {
   }
 
   text = io.reader(options.journal.path()).read_all() catch e { return stop(:cannot_start, e) }
-  resolution = resolve.resolve(text, confirmed)
+  resolution = resolve.resolve(text, confirmed, Set.of(options.refile))
   if options.out is some(out) {
     io.save_or_print(out.path(), add => add(report.recovery_file(resolution))) catch e {
       return stop(:output_lost, e)

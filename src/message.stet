@@ -145,6 +145,12 @@ pub fn request(number: Number, first: Number, last: Number) -> Message {
   }
 }
 
+pub fn declaration(number: Number, reference: Text, contents: Text) -> Message {
+  proved require means(contents, :declaration(reference)), not contents.starts_with("DUP=Y|")
+
+  Message { number, is_duplicate: false, kind: :declaration(reference), contents }
+}
+
 pub fn Message.as_duplicate(self) -> Message { Message { ..self, is_duplicate: true } }
 
 pub fn Message.encode(self) -> Text {

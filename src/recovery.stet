@@ -1,5 +1,6 @@
 // What the warehouse should send next, to bring both sides back into step.
 import ./counter { Counter, Highest }
+import ./filings { Refusal }
 import ./message { Message, Number }
 import ./numbers { Span }
 import ./replies
@@ -15,6 +16,7 @@ pub table Obstacle | reason: Str {
 pub type Undone =
   | unanswered(Span)
   | not_requested(Span, Obstacle)
+  | not_refiled(reference: Text, Refusal)
   | reset_unsettled
   | counting_afresh
 
@@ -154,7 +156,7 @@ fn Recovery.request_gaps(edit self, series: Series) {
   }
 }
 
-fn number_after(series: Series, highest: Highest) -> Number {
+pub fn number_after(series: Series, highest: Highest) -> Number {
   if series.is_count_in_doubt { fail Obstacle.count_in_doubt }
   if series.is_logged_out { fail Obstacle.logged_out }
   Number.of(highest + 1) else fail Obstacle.out_of_numbers

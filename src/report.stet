@@ -56,7 +56,12 @@ fn listing_line(listing: Listing) -> Text {
   }
 
   var line = "{listing.standing.status.name.pad_end(12)}  {(listing.reference else "?").pad_end(12)}  {place}"
-  if not listing.standing.note.is_empty() { line += ": {listing.standing.note}" }
+  if listing.refiled_as is some(number) {
+    line += ": it's being filed again as number {number}"
+  } else if not listing.standing.note.is_empty() {
+    line += ": {listing.standing.note}"
+  }
+
   if listing.shares_reference { line += " (its reference is shared, so check with customs)" }
   line
 }
@@ -67,6 +72,7 @@ fn undone_line(undone: Undone) -> Text {
       "the gateway wants {span.describe()}, which can't be resent or safely skipped"
     :not_requested(span, obstacle) =>
       "can't ask for the gateway's {span.describe()}: {obstacle.reason}"
+    :not_refiled(reference, refusal) => "can't file {reference} again: {refusal.describe()}"
     :reset_unsettled => "nothing is safe to send until the proposed reset is agreed or given up"
     :counting_afresh =>
       "nothing is safe to send, since both sides have used old numbers and may be counting afresh"

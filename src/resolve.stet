@@ -1,6 +1,7 @@
 // Works out everything that the command reports, from the journal's bytes.
 import ./declarations { Listing, Register }
 import ./faults { Fault }
+import ./filings
 import ./journal { Entry }
 import ./meaning
 import ./numbers { Span }
@@ -19,8 +20,8 @@ pub data Resolution {
   faults: List<Fault>,
 }
 
-// `confirmed` is the references that customs has.
-pub fn resolve(text: [u8], confirmed: Set<Text> = Set()) -> Resolution {
+// `confirmed` is the references that customs has, and `named` those to file again.
+pub fn resolve(text: [u8], confirmed: Set<Text> = Set(), named: Set<Text> = Set()) -> Resolution {
   // `resets.split` and `journal.parse` have their own claims.
   spec all = resets.split(journal.parse(text))
   spec in_force = all[all.size - 1]
@@ -65,13 +66,16 @@ pub fn resolve(text: [u8], confirmed: Set<Text> = Set()) -> Resolution {
   listings.sort_by(listing => Int(listing.standing.status))
   faults.extend(register.faults)
   faults.sort_by(fault => fault.line)
+
+  var planned = recovery.plan(current)
+  filings.file_again(named, register, current, edit listings, edit planned)
   Resolution {
     series: current.ordinal,
     sent: current.sent.highest,
     received: current.received.highest,
     gaps: current.received.gaps().spans(),
     declarations: listings,
-    recovery: recovery.plan(current),
+    recovery: planned,
     faults,
   }
 }
@@ -100,5 +104,7 @@ fn follow_series(ordinal: Int, take entries: List<Entry>, edit register: Registe
 pub fn Resolution.needs_attention(self) -> Bool {
   not @faults.is_empty()
     or not @recovery.undone.is_empty()
-    or @declarations.any(listing => listing.standing.status is :missing)
+    or @declarations.any(
+      listing => listing.standing.status is :missing and listing.refiled_as is none
+    )
 }

@@ -18,11 +18,14 @@ pub spec fn skips_only_housekeeping(written: Message, entries: [Entry]) -> Bool 
   }
 }
 
-// Rule 2. Anything but a gap filler is a marked, exact copy, or a request under an unused number.
+// Rule 2. Anything but a gap filler is a marked, exact copy, or else a request or a new filing
+// under an unused number.
 pub spec fn reuses_no_number(written: Message, entries: [Entry]) -> Bool {
   match written.kind {
     :gap_filler(_) => true
     :request(_, _) => written.number > meaning.highest(entries, :warehouse)
+    :declaration(_) if not written.is_duplicate =>
+      written.number > meaning.highest(entries, :warehouse)
     else => written.is_duplicate
       and meaning.original(entries, :warehouse, written.number) is some(original)
       and original.contents == written.contents

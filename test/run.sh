@@ -36,7 +36,7 @@ expect_text err '--out is the journal'
 
 echo '> LEN=21|SEQ=2|TYPE=HEARTBEAT|SUM=9f507da8|' > piped
 cat piped | expect_exit 2 "$PROGRAM" /dev/stdin --out piped
-expect_text err '--out holds a journal'
+expect_text err '--out holds a journal or a new filing'
 expect_text piped HEARTBEAT
 
 # Looking at what --out holds mustn't read from a stream.
