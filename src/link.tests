@@ -148,3 +148,25 @@ test "a declaration that a reset loses is listed as missing" (before: Day, after
   expect with_status(result, :outstanding) == []
   expect Set.of(world.delivered).size == world.delivered.size
 }
+
+test "after a reset, both options get each declaration to customs exactly once" (
+  before: Day,
+  after: Day,
+) {
+  var world = World {}
+  world.reconnect(is_reset: false)
+  world.play(before)
+  world.reconnect(is_reset: true)
+  world.play(after)
+  world.reconnect(is_reset: false)
+
+  // A careless clerk names everything, whatever customs says.
+  customs = Set.of(world.delivered)
+  for proposed in resolve.resolve(world.journal, customs, Set.of(world.filed)).recovery.messages {
+    world.transmit(journal.sent_line(proposed))
+  }
+
+  _ = world.settle()
+  expect world.delivered.sorted() == world.filed.sorted()
+  expect not resolve.resolve(world.journal, customs).needs_attention()
+}
