@@ -166,6 +166,8 @@ pub fn Register.note_received(edit self, series: Int, received: Message, verdict
 
 // Returns none unless exactly one declaration has the reference.
 pub fn Register.sole_contents(self, reference: Text) -> Text? {
+  claim if result is some(contents) { meaning.is_sole(@papers, reference, contents) }
+
   if @by_reference.get(reference) is some(:one(contents)) { contents } else { none }
 }
 
@@ -202,6 +204,9 @@ pub fn Register.list(self, current: Series, confirmed: Set<Text>) -> List<Listin
   claim rules.lists_every_declaration(result, @papers)
   claim rules.invents_no_acknowledgement(result, @papers)
   claim rules.acknowledges_each_reference_once(result)
+  claim every line in result {
+    rules.follows_customs(line, @papers, confirmed) and line.refiled_as is none
+  }
 
   recorded = @by_contents.map((_, declaration) => @listing(declaration, current, confirmed))
   unmatched = @unmatched.map((reference, series) => Listing {
@@ -221,6 +226,7 @@ pub fn Register.list(self, current: Series, confirmed: Set<Text>) -> List<Listin
 // What the warehouse sent, or may have sent, that the journal can't show.
 pub fn unrecorded(series: Series) -> List<Listing> {
   claim every line in result { line.reference is none and line.standing.status is :missing }
+  claim every line in result { line.refiled_as is none }
   claim every entries: List<Entry> {
     if series.reflects(entries) { rules.lists_what_was_lost(result, entries, series.ordinal) }
   }

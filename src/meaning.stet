@@ -233,3 +233,13 @@ pub spec fn count_declarations(papers: [Message]) -> Int {
 
   count_declarations(earlier) + if is_first { 1 } else { 0 }
 }
+
+// A declaration with these contents was sent under the reference, and no other was.
+pub spec fn is_sole(papers: [Message], reference: Text, contents: Text) -> Bool {
+  (any sent in papers {
+    sent.kind == :declaration(reference) and sent.contents == contents
+  })
+    and every sent in papers {
+      if sent.kind == :declaration(reference) { sent.contents == contents }
+    }
+}

@@ -4,6 +4,7 @@ import ./filings { Refusal }
 import ./message { Message, Number }
 import ./numbers { Span }
 import ./replies
+import ./rules
 import ./series { Series }
 
 // Why the warehouse can't send a message under a new number.
@@ -67,8 +68,14 @@ spec fn Recovery.accounts_for_requests(self, series: Series) -> Bool {
   }
 }
 
+pub spec fn Recovery.is_without_filings(self) -> Bool {
+  (every written in @messages { not rules.is_new_filing(written) })
+    and every undone in @undone { undone is not :not_refiled(_, _) }
+}
+
 pub fn plan(series: Series) -> Recovery {
   claim every written in result.messages { is_safe(written, series.sent) }
+  claim result.is_without_filings()
   claim if not series.resetting.is_empty() {
     result.messages == [] and result.undone == [:reset_unsettled]
   } else if series.may_be_counting_afresh() {
@@ -88,7 +95,7 @@ pub fn plan(series: Series) -> Recovery {
 
 fn answer_requests(series: Series) -> Recovery {
   claim every written in result.messages { is_safe(written, series.sent) }
-  claim result.accounts_for_requests(series)
+  claim result.accounts_for_requests(series) and result.is_without_filings()
 
   // A request may name far more numbers than the journal has lines, so start from the journal's.
   wanted = series.sent.originals.keys().filter(number => series.wanted.has(number)).sorted()
@@ -138,6 +145,7 @@ fn Recovery.request_gaps(edit self, series: Series) {
     (old @messages).has(written) or is_safe(written, series.sent)
   }
 
+  claim if (old self).is_without_filings() { @is_without_filings() }
   claim every number: Number {
     @answers(number) == (old self).answers(number)
       and @gives_up(number) == (old self).gives_up(number)

@@ -48,6 +48,13 @@ pub fn resolve(text: [u8], confirmed: Set<Text> = Set(), named: Set<Text> = Set(
     rules.lists_what_was_lost(result.declarations, entries, index + 1)
   }
 
+  // Rules 10 and 11. `filings.file_again` claims that it changes no other message.
+  claim rules.files_only_the_named(result.recovery.messages, result.declarations, papers, named)
+  claim rules.files_each_once(result.recovery.messages)
+  claim rules.files_nothing_twice(result.recovery.messages, papers, confirmed)
+  claim rules.accounts_for_the_named(result.recovery, named)
+  claim every line in result.declarations { rules.follows_customs(line, papers, confirmed) }
+
   var current = Series.new(1), register = Register.new()
   var listings = List<Listing>(), faults = List<Fault>()
   for index, entries in take resets.split(journal.parse(text)) {
@@ -55,6 +62,7 @@ pub fn resolve(text: [u8], confirmed: Set<Text> = Set(), named: Set<Text> = Set(
     invariant every done in all[..index] { reports_refusals(faults, done) }
     invariant register.papers == all[..index].flat_map(done => meaning.paperwork(done))
     invariant every line in listings { line.reference is none and line.standing.status is :missing }
+    invariant every line in listings { line.refiled_as is none }
     invariant every at, done in all[..index] { rules.lists_what_was_lost(listings, done, at + 1) }
 
     current = follow_series(index + 1, entries, edit register)
@@ -68,7 +76,10 @@ pub fn resolve(text: [u8], confirmed: Set<Text> = Set(), named: Set<Text> = Set(
   faults.sort_by(fault => fault.line)
 
   var planned = recovery.plan(current)
+  spec (listed, without_filings) = (listings, planned)
   filings.file_again(named, register, current, edit listings, edit planned)
+  proof filings.requests_stay_answered(planned, without_filings, current)
+  proof filings.list_stays_true(listings, listed, papers)
   Resolution {
     series: current.ordinal,
     sent: current.sent.highest,

@@ -4,7 +4,7 @@ import ./declarations { Listing }
 import ./journal { Entry }
 import ./meaning
 import ./message { Message, Number }
-import ./recovery { Recovery }
+import ./recovery { Recovery, Undone }
 
 // Rule 1. A number with no original might have been a declaration, and so might a damaged line.
 pub spec fn skips_only_housekeeping(written: Message, entries: [Entry]) -> Bool {
@@ -136,4 +136,107 @@ pub spec fn lists_what_was_lost(list: [Listing], entries: [Entry], series: Int) 
         is_missing_from(line, series) and line.place is :after(number) and number == highest
       }
     }
+}
+
+pub spec fn is_new_filing(written: Message) -> Bool {
+  written.kind is :declaration(_) and not written.is_duplicate
+}
+
+// The line is for the declaration that's being filed, and gives its new number.
+pub spec fn announces(line: Listing, filing: Message) -> Bool {
+  is_new_filing(filing)
+    and filing.kind is :declaration(reference)
+    and line.reference == reference
+    and line.standing.status is :missing
+    and line.refiled_as == filing.number
+}
+
+// Rule 10. A new filing is an exact copy of a missing declaration that was named. No line announces
+// one that isn't there.
+pub spec fn files_only_the_named(
+  messages: [Message],
+  list: [Listing],
+  papers: [Message],
+  named: Set<Text>,
+) -> Bool {
+  (every written in messages {
+    if written.kind is :declaration(reference) and not written.is_duplicate {
+      named.has(reference)
+        and meaning.is_sole(papers, reference, written.contents)
+        and any line in list { announces(line, written) }
+    }
+  })
+    and every line in list {
+      line.refiled_as is none or any written in messages { announces(line, written) }
+    }
+}
+
+// Rule 10. New filings come last, each above all that's before it, and no two share a reference.
+pub spec fn files_each_once(messages: [Message]) -> Bool {
+  every later in 0..messages.size {
+    every earlier in 0..later {
+      if is_new_filing(messages[later]) { messages[earlier].last_number() < messages[later].number }
+        and if is_new_filing(messages[earlier]) {
+          is_new_filing(messages[later]) and messages[earlier].kind != messages[later].kind
+        }
+    }
+  }
+}
+
+pub spec fn files(messages: [Message], reference: Text) -> Bool {
+  any written in messages {
+    written.kind == :declaration(reference) and not written.is_duplicate
+  }
+}
+
+pub spec fn refuses(undone: [Undone], reference: Text) -> Bool {
+  any told in undone { told is :not_refiled(refused, _) and refused == reference }
+}
+
+// Rule 10. Each named reference is either filed or left undone, unless nothing is safe to send.
+pub spec fn accounts_for_the_named(recovery: Recovery, named: Set<Text>) -> Bool {
+  recovery.undone == [:reset_unsettled]
+    or recovery.undone == [:counting_afresh]
+    or every reference in named {
+      files(recovery.messages, reference) != refuses(recovery.undone, reference)
+    }
+}
+
+// Nobody has said that customs has this declaration.
+spec fn is_unsettled(
+  reference: Text,
+  contents: Text,
+  papers: [Message],
+  confirmed: Set<Text>,
+) -> Bool {
+  not confirmed.has(reference) and not meaning.is_acknowledged(papers, reference, contents)
+}
+
+// The harm that rule 10 guards against: declaring goods again that customs is known to have.
+pub spec fn files_nothing_twice(
+  messages: [Message],
+  papers: [Message],
+  confirmed: Set<Text>,
+) -> Bool {
+  every written in messages {
+    if written.kind is :declaration(reference) and not written.is_duplicate {
+      is_unsettled(reference, written.contents, papers, confirmed)
+    }
+  }
+}
+
+// Rule 11. A line is confirmed only if customs has its reference, and that isn't shared. No such
+// line stays missing.
+pub spec fn follows_customs(line: Listing, papers: [Message], confirmed: Set<Text>) -> Bool {
+  reference = line.reference else return line.standing.status is :missing
+  match line.standing.status {
+    :confirmed => confirmed.has(reference)
+      and any sent in papers { meaning.is_sole(papers, reference, sent.contents) }
+    :missing => every contents: Text {
+      if meaning.is_sole(papers, reference, contents) {
+        is_unsettled(reference, contents, papers, confirmed)
+      }
+    }
+    :outstanding | :acknowledged => true
+  }
 }
