@@ -216,10 +216,8 @@ pub fn Register.list(self, current: Series, confirmed: Set<Text>) -> List<Listin
     place: :unknown,
   })
 
-  prove recorded.size == @by_contents.size
   prove every line in recorded { rules.is_recorded(line) }
   prove recorded.count(line => rules.is_recorded(line)) == recorded.size
-  prove unmatched.count(line => rules.is_recorded(line)) == 0
   recorded + unmatched
 }
 

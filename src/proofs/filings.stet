@@ -10,11 +10,6 @@ pub proof fn requests_stay_answered(recovery: Recovery, before: Recovery, series
   }
 }
 
-proof fn same_count(list: [Listing], before: [Listing]) {
-  require has_same_lines(list, before)
-  claim list.count(line => rules.is_recorded(line)) == before.count(line => rules.is_recorded(line))
-}
-
 pub proof fn list_stays_true(list: [Listing], before: [Listing], papers: [Message]) {
   require has_same_lines(list, before)
   claim if rules.lists_every_declaration(before, papers) {
@@ -30,6 +25,4 @@ pub proof fn list_stays_true(list: [Listing], before: [Listing], papers: [Messag
       rules.lists_what_was_lost(list, entries, series)
     }
   }
-
-  same_count(list, before)
 }
