@@ -18,15 +18,16 @@ def declaration(number):
     return f"DECLARATION|REF=GB-{number}|GOODS=rosé|LITRES={number % 900}"
 
 
-def check(name, journal, recovery, exit_code, status, listed):
+def check(name, journal, recovery, exit_code, status, listed, options=()):
     with open("journal", "w", encoding="utf-8") as file:
         file.writelines(journal)
-    command = [os.environ["PROGRAM"], "journal", "--out", "recovery"]
+    command = [os.environ["PROGRAM"], "journal", "--out", "recovery", *options]
     result = subprocess.run(command, capture_output=True, timeout=120)
     assert result.returncode == exit_code, (name, result.returncode, result.stderr)
     assert result.stdout.count(f"\n  {status} ".encode()) == listed, name
     with open("recovery", encoding="utf-8") as file:
         assert file.read() == "".join(recovery), name
+    os.remove("recovery")  # It may hold new filings, and then it wouldn't be replaced.
 
 
 odd = range(1, COUNT, 2)
@@ -54,6 +55,21 @@ check(
     ],
     [],
     1, "missing", len(odd) + 1,  # The first series lacks its number 1.
+)
+
+# A command line has room for only so many references, so customs has the rest.
+cut_off = range(1, COUNT + 1)
+named = cut_off[:20_000]
+with open("customs", "w", encoding="utf-8") as file:
+    file.writelines(f"GB-{n}\r\n" for n in range(len(named) + 1, 2 * COUNT))
+
+check(
+    "after a reset, many declarations are filed again and the rest are confirmed",
+    [line(">", n, declaration(n)) for n in cut_off]
+    + [line(">", 1, "LOGON|RESET=Y"), line("<", 1, "LOGON|RESET=Y")],
+    [line(">", n + 1, declaration(n)) for n in named],
+    0, "confirmed", len(cut_off) - len(named),
+    ["--confirmed", "customs"] + [f"--refile=GB-{n}" for n in reversed(named)],
 )
 
 check(
