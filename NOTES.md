@@ -37,6 +37,7 @@
 - A declaration that's filed again with exactly the same contents is the same declaration, under any number or series. Different contents under the same reference are a fault, and later acknowledgements of that reference are matched to neither.
 - An acknowledgement of a reference that the journal doesn't have gets its own line on the list.
 - Customs' list confirms only a missing declaration whose reference isn't shared. The journal's reference has to match exactly, in case too, so one with white space around it can't be confirmed.
+- If `--confirmed` is given twice, only the last list is read, as with `--out`.
 - In customs' list, LF or CR ends a line, and white space is Unicode's. A line that isn't UTF-8 is ignored, but a list with UTF-16's byte order mark counts as one that can't be read.
 - New filings come after all other recovery messages, in their order on the list, which also decides who gets the last numbers. Each other named reference is left undone once, after all else and in the order named, with the first reason that applies.
 - While a reset is unsettled or rule 8 applies, nothing is filed again, and that one reason stands for every named reference. Confirming still works.

@@ -1,6 +1,6 @@
 # Customs Link Resend Resolver
 
-Reads a bonded warehouse's journal of its messages with a customs gateway. It lists the declarations that are acknowledged, outstanding or missing, reports faults, and writes the resends, gap fillers and requests that bring both sides back into step.
+Reads a bonded warehouse's journal of its messages with a customs gateway. It lists the declarations that are acknowledged, outstanding or missing, reports faults, and writes the resends, gap fillers and requests that bring both sides back into step. It can also confirm the missing declarations that customs has, and file the rest again.
 
     stet build
     tmp/main examples/dropped-link.journal --out tmp/recovery
@@ -25,15 +25,47 @@ That prints:
 
     Faults: none
 
-Run it once the link has logged on again. `--out` saves just the recovery messages, as journal lines. Send them before anything else, since a request takes the warehouse's next number, and then add them to the journal.
+Run it once the link has logged on again. `--out` saves just the recovery messages, as journal lines. Send them before anything else, since a request or a new filing takes the warehouse's next number, and then add them to the journal.
 
 | Status | Meaning |
 |-|-|
 | acknowledged | The gateway has acknowledged its reference. |
+| confirmed | It would be missing, but its reference is on customs' list, and isn't shared. |
 | outstanding | It isn't acknowledged yet, and a resend can still deliver it. |
 | missing | No resend can deliver it. It may have got through earlier, so check with customs before filing it again. A `?` is a number of which the journal has no intact copy, or that a damaged line may have had. |
 
-It exits with 0 if all is well or the recovery messages are all that's needed, 1 if there's a fault, something missing or something left undone, 2 if the command line is wrong, `--out` names a journal or the journal can't be read, and 3 if the output can't be written.
+It exits with 0 if all is well or the recovery messages are all that's needed, 1 if there's a fault, something left undone or something missing that isn't being filed again, 2 if it can't start, and 3 if the output can't be written. It can't start if the command line is wrong, the journal or customs' list can't be read, two of the files are the same, or `--out` holds a journal or a new filing.
+
+## Settling missing declarations
+1. **Agree a reset** with the gateway, if the link can't be brought back into step without one. Once both logons are in the journal, whatever wasn't acknowledged is listed as missing.
+2. **Check with customs.** Save the references that it has in one UTF-8 file, one on each line. Blank lines, white space around a reference, a byte order mark and references that the journal doesn't have are ignored.
+3. **Run with both options,** giving `--refile` for each missing declaration that customs lacks. Either option also works alone.
+
+       tmp/main link.journal --confirmed customs.txt --refile GB-3002 --refile GB-3003 --out recovery
+
+   The list then has lines like these:
+
+       missing       GB-3002       series 1, number 3: it's being filed again as number 2
+       missing       GB-3003       series 1, number 4: it's being filed again as number 3
+       confirmed     GB-3001       series 1, number 2: customs has it, but the gateway never acknowledged it
+
+4. **Send the messages** in `recovery`, in order and before anything else. The new filings come last. Each has the declaration's exact contents, a new number and no duplicate mark.
+5. **Add them to the journal.** Those declarations are then outstanding, until the gateway acknowledges them. Until you do this, another run would file them again.
+6. **Remove the saved file.** `--out` won't replace one that holds a new filing, since it may be the only record of it.
+
+On later runs, leave out `--refile`, but keep giving `--confirmed`, since the journal doesn't record what customs said.
+
+A named reference that isn't filed gets a line under "Left undone", with the first of these reasons that applies:
+
+| Reason | What to do |
+|-|-|
+| the journal has no intact copy | Check the spelling, or restore its line. |
+| its reference is shared | Different declarations have it, so settle them with customs by hand. |
+| it's acknowledged, outstanding or confirmed | Nothing, since only a missing one is filed again. |
+| the gateway is waiting for a number that can't be answered | Restore that number's line, or agree a reset. |
+| the next number isn't known, the link is logged out, or the numbers have run out | Restore the damaged line, log on or agree a reset. |
+
+While nothing is safe to send, nothing is filed again, and that's the only reason given. Confirming still works.
 
 ## The protocol
 The journal has one message on each line, in the order that the warehouse saw them: `>` for sent and `<` for received. Blank lines are ignored. So are comments, which begin with `#`, unless a `>` or `<` and an intact message come after something other than `#` and white space. A message is UTF-8, in `TAG=VALUE|` fields, and a value can't hold `|` or a line break. The fields come in this order:
@@ -59,7 +91,7 @@ The journal has one message on each line, in the order that the warehouse saw th
 A reset is agreed when one side sends a `LOGON` with `SEQ=1` and `RESET=Y`, and the other answers with the same. Both then count in a new *series*, and nothing from the old one can be resent. If either logon's line is damaged, restore it or agree another reset, since nothing is safe to send. NOTES.md has the finer rules.
 
 ## Getting going again
-**"Both sides have used old numbers and may be counting afresh."** The journal can't say which count the gateway means, so nothing is written for the rest of the series. If the sides did agree a reset, restore the lines of its two logons. Otherwise agree a reset now. Whatever wasn't acknowledged is then listed as missing, so check with customs before filing it again.
+**"Both sides have used old numbers and may be counting afresh."** The journal can't say which count the gateway means, so nothing is written for the rest of the series. If the sides did agree a reset, restore the lines of its two logons. Otherwise agree a reset now. Whatever wasn't acknowledged is then listed as missing, so settle it as above.
 
 A fresh count can go unseen if the journal shows old numbers from only one side. They're reported as faults, but requests are still answered from the old count, which may resend the wrong declaration. So find out why an old number was used before you send anything.
 
@@ -69,19 +101,21 @@ A fresh count can go unseen if the journal shows old numbers from only one side.
 These are proved for any journal, by the numbers of the rules in NOTES.md. src/rules.stet and src/meaning.stet have the exact terms.
 
 1. A gap filler skips only numbers whose original in the current series is housekeeping, that no intact declaration has used, even wrongly, and that no damaged line may have had. Each damaged line is taken to have had at most one number, the next. That holds for the `TO` in the line that's written.
-2. A resend's line has its original's number and contents, the duplicate mark, and the right length and checksum. A new request takes a number above the warehouse's highest. That no two share a number, and that none is written while the count is in doubt, is only tested.
+2. A resend's line has its original's number and contents, the duplicate mark, and the right length and checksum. A new request or filing takes a number above the warehouse's highest. That no two requests share a number, and that neither is written while the count is in doubt, is only tested.
 3. Each number that was sent, or that a damaged line may have had, and that the gateway has asked for since, is resent or skipped if the journal allows it, and is otherwise left undone. No other number is. While a reset is unsettled, as NOTES.md defines it, nothing is written, and that's left undone instead. The same goes while rule 8 applies. That these keep back the old series when a reset's logons are damaged is only tested.
 4. An old number without the duplicate mark is a fault on its line. It moves neither counter, and it requests, answers and acknowledges nothing. Counting starts again only where one side proposed a reset, and the other agreed before it lapsed. That every agreed reset does count is only tested.
 5. Every line is read, unless it's blank or a comment that rule 9 lets pass. One with the wrong length or checksum is a fault, and counts for as little as an old number. A message is taken to have the number, mark, type, range and reference that its line gives. That a well-formed message is never refused is only tested, though its length and checksum are proved to pass.
 6. Each declaration with an intact line has its own line on the list, and those with the same contents count as one. It's shown as acknowledged only if the gateway sent a believed acknowledgement of its reference, before any different declaration had that reference, and it always is if that came after it and wasn't a repeat. Where messages cross a reset, all of the old series counts as coming first. Of declarations that share a reference, at most one is. A number with no intact copy is listed as missing, and so is one that a damaged line of the warehouse's may have had. Whether any other declaration is outstanding or missing is only tested.
-7. At most one file is written, and only after it was checked against the journal's file and for holding a journal. The checks themselves are only tested, and another program could replace the file after them.
+7. At most one file is written, and only after it was checked against the files of the journal and customs' list, and for holding a journal. The checks themselves are only tested, and another program could replace the file after them.
 8. Once each side has sent an intact message with an old number and no duplicate mark in the current series, other than a reset's logon, there are no recovery messages. The one thing left undone is that, or else an unsettled reset.
 9. A comment is a fault, and isn't believed, if a `>` or `<`, any white space and an intact message come after something other than `#` and white space. Any other comment isn't read. An intact message here is one that the program would accept on a line of its own, with the right mark.
+10. A new filing has a named reference, and the exact contents of the only declaration with that reference, which is listed as missing with the new number. No line gives a new number without such a filing. New filings come last, no two have the same reference, and each has a number above the warehouse's highest and above every message before it. A number that only a damaged line may have had doesn't count. Nothing on customs' list is filed again, and nor is anything that rule 6 always shows as acknowledged. Each named reference is either filed or left undone, unless the one thing left undone is that nothing is safe to send. That the reason is the right one, and so that none is refused without cause, is only tested.
+11. Rule 6 holds whatever customs' list says, so the list makes nothing acknowledged. A line is confirmed only if its reference is on the list and isn't shared, and no such line stays missing. The resends, gap fillers and requests are worked out without either option, and filing again only adds new filings after them. Reading the list's file, and that an outstanding declaration isn't confirmed, are only tested.
 
 It's also proved that no index, sum, lookup or range check in the program's own code can fail.
 
-The proofs of all but rule 7 stop at the result, and at the text of the recovery messages. Only tested: that the command prints that result and saves that text, the exit code, the order of the messages, asking for the gateway's gaps, the series and number on a declaration's line, and the faults for a skipped declaration, a request that goes too far and a reused reference. The tests include slow models of a series and of resets, a simulated gateway on a link that loses messages, and large journals.
+The proofs of all but rule 7 stop at the result, and at the text of the recovery messages. Only tested: that the command prints that result and saves that text, the exit code, the order of the messages beyond rule 10, asking for the gateway's gaps, the series and number on a declaration's line, and the faults for a skipped declaration, a request that goes too far and a reused reference. The tests include slow models of a series, of resets and of both options, a simulated gateway on a link that loses messages, and large journals.
 
 A line's `>` or `<` is outside its checksum, so damage that turns one into the other is seen only on a declaration or an acknowledgement. Damage that turns it into `#` isn't seen, and nor is a message that has both lost its mark and been joined to a comment.
 
-The journal is held in memory, which takes about seven times its size. Four million lines (230 MB) take about 6 seconds.
+The journal is held in memory, which takes about seven times its size. Four million lines (230 MB) take about 6 seconds. Four million declarations take about as long, and 3 GB, with 60,000 of them filed again and the rest confirmed.
