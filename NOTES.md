@@ -1,8 +1,8 @@
 # Notes
 
 ## Open questions about the spec
-- **Should a new filing wait while a damaged line may have had its number?** It doesn't. Once the warehouse has sent a fresh number, a new filing takes the next, as a request does, even if there were more damaged lines before it than numbers since. The `?` stays on the list.
-- **Should a missing declaration be filed again if its reference was acknowledged before the journal's first intact copy?** It is, if it's named, since its own line says missing. That acknowledgement has a separate line, and may be for a damaged line with other contents.
+- **Should `--housekeeping DECLARATION` be refused?** Skipping a declaration would break rule 1, so that name is accepted and changes nothing. Declarations are still resent, and a gap filler that skips one is still a fault.
+- **Should a message of a named type be resent when rule 1 forbids skipping its number?** It isn't. If a damaged line may have had that number, or anything but housekeeping also used it, it's left undone, as a heartbeat's would be. That holds up `--refile` too. A run without the option resends it.
 
 ## Rules that must always hold
 1. A gap filler never skips a declaration, or a number that might have been one.
@@ -16,6 +16,7 @@
 9. A comment never hides an intact message without a fault, unless that message comes first in it.
 10. A declaration is filed again only if we named it and it's listed as missing, and then just once, with its exact contents, under a number above every other in its series so far. If a named one isn't filed, we're told why.
 11. Customs' list never makes a declaration acknowledged. Neither `--confirmed` nor `--refile` changes a resend, a gap filler or a request.
+12. `--housekeeping` never changes a counter or a declaration's status. Without it, only the protocol's own types are housekeeping.
 
 ## Other rules
 - A journal begins at the start of a series. Any numbers before its first are treated as lost.
@@ -33,6 +34,7 @@
 - A damaged line of the warehouse's counts as its own such reset if the line shows `RESET=Y|`, or may have been the other half of the gateway's. A declaration that's only marked wrongly isn't searched for `RESET=Y|`, since its checksum shows that it's no logon.
 - For rule 8, a side has used an old number if it sent one in an intact message with no duplicate mark, other than a logon with `RESET=Y`. We're told even if nothing was asked for. While a reset is unsettled, that's the only reason given.
 - A gap filler in the journal that skips anything but housekeeping is a fault, but the other side is taken to have obeyed it. A declaration that it skipped is missing until it's acknowledged, confirmed, asked for again or filed again.
+- With `--housekeeping ACK`, the gateway's gap filler isn't a fault for skipping an acknowledgement. The acknowledgement counts just as it would without the option.
 - The warehouse's own gap filler doesn't vouch for a number with no intact copy, which stays on the list as missing.
 - A declaration that's filed again with exactly the same contents is the same declaration, under any number or series. Different contents under the same reference are a fault, and later acknowledgements of that reference are matched to neither.
 - An acknowledgement of a reference that the journal doesn't have gets its own line on the list.
@@ -55,3 +57,5 @@
 - A proposed reset doesn't survive a lost or stray line. If the proposer's next number isn't the one expected, the proposal lapses, and the other side's agreement is a fault. Nothing is then written until another reset is agreed.
 - A request past the last number is a fault, and is listed as missing only until the warehouse sends a fresh number. After that, those numbers are trusted.
 - A message with no mark stays unnoticed in a comment, so rule 9 covers only one that still has its mark.
+- Once the warehouse has sent a fresh number, a new filing takes the next, as a request does, even if an earlier damaged line may have had it. The `?` stays on the list.
+- A named declaration that's listed as missing is filed again, even if its reference was acknowledged before the journal's first intact copy.
