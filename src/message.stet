@@ -17,7 +17,7 @@ pub type Kind =
   | gap_filler(last: Number)               // stands in for its own number, and all up to `last`
   | declaration(reference: Text)
   | acknowledgement(reference: Text)
-  | other
+  | other(type_name: Text)
 
 // `contents` is the fields from TYPE on, exactly as they were written. `kind` is what they mean.
 pub type Message {
@@ -60,7 +60,8 @@ pub spec fn means(contents: [u8], kind: Kind) -> Bool {
     :declaration(reference) =>
       name == "DECLARATION" and value_in(contents, "REF") == reference.bytes
     :acknowledgement(reference) => name == "ACK" and value_in(contents, "REF") == reference.bytes
-    :other => name != "LOGON"
+    :other(type_name) => name == type_name.bytes
+      and name != "LOGON"
       and name != "LOGOUT"
       and name != "HEARTBEAT"
       and name != "RESEND"
@@ -105,11 +106,14 @@ pub fn Damage.describe(self) -> Text {
   }
 }
 
-// An unknown type may carry business, so it doesn't count as housekeeping.
-pub fn Kind.is_housekeeping(self) -> Bool {
+// An unknown type may carry business, so it counts as housekeeping only if it's named. By rule 1, a
+// declaration doesn't even then.
+pub fn Kind.is_housekeeping(self, named_types: Set<Text>) -> Bool {
   match self {
     :logon | :reset | :logout | :heartbeat | :request(_, _) | :gap_filler(_) => true
-    :declaration(_) | :acknowledgement(_) | :other => false
+    :declaration(_) => false
+    :acknowledgement(_) => named_types.has("ACK")
+    :other(type_name) => named_types.has(type_name)
   }
 }
 
@@ -288,6 +292,6 @@ fn read_kind(number: Number, contents: Str) -> Kind {
     "GAPFILL" => :gap_filler(range_end(number, required(fields, "TO")))
     "DECLARATION" => :declaration(required(fields, "REF"))
     "ACK" => :acknowledgement(required(fields, "REF"))
-    else => :other
+    type_name => :other(type_name)
   }
 }

@@ -11,7 +11,7 @@ test kind_of {
   "TYPE=GAPFILL|TO=4|"                                 => :gap_filler(4)
   "TYPE=DECLARATION|REF=A|ITEM=rum|ITEM=gin|TO=Leith|" => :declaration("A")
   "TYPE=ACK|REF=A|"                                    => :acknowledgement("A")
-  "TYPE=AMENDMENT|REF=A|"                              => :other
+  "TYPE=AMENDMENT|REF=A|"                              => :other("AMENDMENT")
 }
 
 test "a message that breaks the format is refused" {

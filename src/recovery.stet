@@ -1,6 +1,7 @@
 // What the warehouse should send next, to bring both sides back into step.
 import ./counter { Counter, Highest }
 import ./filings { Refusal }
+import ./meaning
 import ./message { Message, Number }
 import ./numbers { Span }
 import ./replies
@@ -28,7 +29,7 @@ spec fn skips_only_housekeeping(written: Message, sent: Counter) -> Bool {
   if written.kind is :gap_filler(last) {
     every number in written.number..=last {
       sent.originals.get(number) is some(original)
-        and original.kind is :logon | :reset | :logout | :heartbeat | :request(_, _)
+        and not meaning.is_business(original, sent.named_types)
         and not sent.is_business(number)
         and not sent.reused.holds(number)
     }

@@ -20,18 +20,25 @@ pub data Resolution {
   faults: List<Fault>,
 }
 
-// `confirmed` is the references that customs has, and `named` those to file again.
-pub fn resolve(text: [u8], confirmed: Set<Text> = Set(), named: Set<Text> = Set()) -> Resolution {
+// `confirmed` is the references that customs has, and `named` those to file again. `named_types`
+// is the types that count as housekeeping besides the protocol's own.
+pub fn resolve(
+  text: [u8],
+  confirmed: Set<Text> = Set(),
+  named: Set<Text> = Set(),
+  named_types: Set<Text> = Set(),
+) -> Resolution {
   // `resets.split` and `journal.parse` have their own claims.
   spec all = resets.split(journal.parse(text))
   spec in_force = all[all.size - 1]
 
   // Rules 1, 2, 3 and 8.
   claim every written in result.recovery.messages {
-    rules.skips_only_housekeeping(written, in_force) and rules.reuses_no_number(written, in_force)
+    rules.skips_only_housekeeping(written, in_force, named_types)
+      and rules.reuses_no_number(written, in_force)
   }
 
-  claim rules.answers_requests(result.recovery, in_force)
+  claim rules.answers_requests(result.recovery, in_force, named_types)
 
   // Rules 4, 5 and 9, in every series.
   claim every entries in all { reports_refusals(result.faults, entries) }
@@ -55,7 +62,8 @@ pub fn resolve(text: [u8], confirmed: Set<Text> = Set(), named: Set<Text> = Set(
   claim rules.accounts_for_the_named(result.recovery, named)
   claim every line in result.declarations { rules.follows_customs(line, papers, confirmed) }
 
-  var current = Series.new(1), register = Register.new()
+  shared_types = Frozen.of(named_types)
+  var current = Series.new(1, shared_types), register = Register.new()
   var listings = List<Listing>(), faults = List<Fault>()
   for index, entries in take resets.split(journal.parse(text)) {
     invariant index == 0 or (current.ordinal == index and current.reflects(all[index - 1]))
@@ -65,7 +73,7 @@ pub fn resolve(text: [u8], confirmed: Set<Text> = Set(), named: Set<Text> = Set(
     invariant every line in listings { line.refiled_as is none }
     invariant every at, done in all[..index] { rules.lists_what_was_lost(listings, done, at + 1) }
 
-    current = follow_series(index + 1, entries, edit register)
+    current = follow_series(index + 1, entries, shared_types, edit register)
     listings.append(declarations.unrecorded(current))
     faults.extend(current.faults)
   }
@@ -91,11 +99,16 @@ pub fn resolve(text: [u8], confirmed: Set<Text> = Set(), named: Set<Text> = Set(
   }
 }
 
-fn follow_series(ordinal: Int, take entries: List<Entry>, edit register: Register) -> Series {
+fn follow_series(
+  ordinal: Int,
+  take entries: List<Entry>,
+  named_types: Frozen<Set<Text>>,
+  edit register: Register,
+) -> Series {
   claim result.ordinal == ordinal and result.reflects(old entries)
   claim register.papers == (old register).papers + meaning.paperwork(old entries)
 
-  var series = Series.new(ordinal)
+  var series = Series.new(ordinal, named_types)
   for at, entry in take entries {
     // The series always has what the entries so far mean, which is what the rules rest on.
     invariant series.reflects((old entries)[..at])

@@ -7,12 +7,16 @@ import ./message { Message, Number }
 import ./recovery { Recovery, Undone }
 
 // Rule 1. A number with no original might have been a declaration, and so might a damaged line.
-pub spec fn skips_only_housekeeping(written: Message, entries: [Entry]) -> Bool {
+pub spec fn skips_only_housekeeping(
+  written: Message,
+  entries: [Entry],
+  named_types: Set<Text>,
+) -> Bool {
   if written.kind is :gap_filler(last) {
     written.is_duplicate and every number in written.number..=last {
       meaning.original(entries, :warehouse, number) is some(original)
-        and original.kind is :logon | :reset | :logout | :heartbeat | :request(_, _)
-        and not meaning.carried_business(entries, :warehouse, number)
+        and not meaning.is_business(original, named_types)
+        and not meaning.carried_business(entries, :warehouse, number, named_types)
         and not meaning.is_reused(entries, :warehouse, number)
     }
   }
@@ -33,16 +37,16 @@ pub spec fn reuses_no_number(written: Message, entries: [Entry]) -> Bool {
 }
 
 // The journal has the original, and if that's housekeeping, nothing else may have had its number.
-spec fn can_be_answered(entries: [Entry], number: Int) -> Bool {
+spec fn can_be_answered(entries: [Entry], number: Int, named_types: Set<Text>) -> Bool {
   meaning.original(entries, :warehouse, number) is some(original)
-    and (original.kind is :declaration(_) | :acknowledgement(_) | :other
-      or not (meaning.carried_business(entries, :warehouse, number)
+    and (meaning.is_business(original, named_types)
+      or not (meaning.carried_business(entries, :warehouse, number, named_types)
         or meaning.is_reused(entries, :warehouse, number)))
 }
 
 // Rules 3 and 8. Unless the sides may be counting from 1 again, a wanted number is given up only if
 // it can't be answered, and no other is answered.
-pub spec fn answers_requests(recovery: Recovery, entries: [Entry]) -> Bool {
+pub spec fn answers_requests(recovery: Recovery, entries: [Entry], named_types: Set<Text>) -> Bool {
   if meaning.is_resetting(entries, :warehouse) or meaning.is_resetting(entries, :gateway) {
     return recovery.messages == [] and recovery.undone == [:reset_unsettled]
   }
@@ -54,8 +58,8 @@ pub spec fn answers_requests(recovery: Recovery, entries: [Entry]) -> Bool {
 
   every number: Number {
     if meaning.is_wanted(entries, number) {
-      recovery.answers(number) == can_be_answered(entries, number)
-        and recovery.gives_up(number) == not can_be_answered(entries, number)
+      recovery.answers(number) == can_be_answered(entries, number, named_types)
+        and recovery.gives_up(number) == not can_be_answered(entries, number, named_types)
     } else {
       not recovery.answers(number) and not recovery.gives_up(number)
     }

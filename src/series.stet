@@ -8,8 +8,8 @@ import ./numbers { NumberSet, Span }
 
 pub type Series {
   pub readonly ordinal: Int,  // The first series is 1.
-  pub readonly sent: Counter = Counter.new(),
-  pub readonly received: Counter = Counter.new(),
+  pub readonly sent: Counter,
+  pub readonly received: Counter,
   // The warehouse's numbers that the gateway has asked for, and that haven't been sent since.
   pub readonly wanted: NumberSet = NumberSet.new(),
   // The warehouse's numbers that a gap filler has skipped since they were last asked for.
@@ -56,10 +56,10 @@ pub spec fn Series.reflects(self, entries: [Entry]) -> Bool {
     and reports_refusals(@faults, entries)
 }
 
-pub fn Series.new(ordinal: Int) -> Series {
+pub fn Series.new(ordinal: Int, named_types: Frozen<Set<Text>>) -> Series {
   claim result.ordinal == ordinal and result.reflects([])
 
-  Series { ordinal }
+  Series { ordinal, sent: Counter.new(named_types), received: Counter.new(named_types) }
 }
 
 pub fn Series.may_be_counting_afresh(self) -> Bool {
