@@ -1,4 +1,5 @@
-// resend-resolver JOURNAL [--confirmed FILE] [--refile REF]... [--out FILE]
+// resend-resolver JOURNAL [--confirmed FILE] [--refile REF]... [--housekeeping TYPE]... [--out
+// FILE]
 //
 // This is the only module that uses files or the terminal.
 must only panic explicitly
@@ -12,14 +13,18 @@ import ./resolve
 
 // Works out what brings a warehouse and its customs gateway back into step.
 data Options {
-  journal: cli.File,     // the messages that the warehouse sent and received
-  confirmed: cli.File?,  // customs' list of the references that it has, one on each line
-  refile: List<Text>,    // file the missing declaration with this reference again
-  out: cli.File?,        // save the recovery messages here, as lines for the journal
+  journal: cli.File,         // the messages that the warehouse sent and received
+  confirmed: cli.File?,      // customs' list of the references that it has, one on each line
+  refile: List<Text>,        // file the missing declaration with this reference again
+  housekeeping: List<Text>,  // count this type as housekeeping, unless it's DECLARATION
+  out: cli.File?,            // save the recovery messages here, as lines for the journal
 }
 
 Options is cli.Cli {
-  journal as "JOURNAL", refile as "--refile REF", out as "-o --out"
+  journal as "JOURNAL",
+  refile as "--refile REF",
+  housekeeping as "--housekeeping TYPE",
+  out as "-o --out"
 }
 
 table Outcome     | exit_code: u8 {
@@ -90,7 +95,8 @@ fn main() -> u8 {
   }
 
   text = io.reader(options.journal.path()).read_all() catch e { return stop(:cannot_start, e) }
-  resolution = resolve.resolve(text, confirmed, Set.of(options.refile))
+  resolution =
+    resolve.resolve(text, confirmed, Set.of(options.refile), Set.of(options.housekeeping))
   if options.out is some(out) {
     io.save_or_print(out.path(), add => add(report.recovery_file(resolution))) catch e {
       return stop(:output_lost, e)
