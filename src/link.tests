@@ -10,10 +10,12 @@ type World {
   journal: Text = "",
   warehouse_count: Int = 0,
   filed: List<Text> = [],
+  named_types: Set<Text> = Set(),
   // The gateway's side. `history` has the reference of each message that was an acknowledgement.
   expected: Int = 1,
   history: List<Text?> = [],
   delivered: List<Text> = [],
+  stale_polls: Int = 0,
   // Whether each direction is losing messages.
   is_out_down: Bool = false,
   is_in_down: Bool = false,
@@ -35,6 +37,7 @@ fn World.gateway_receives(edit self, received: Message) {
   if last < @expected { return }
 
   @expected = last + 1
+  if received.kind is :other(_) and received.is_duplicate { @stale_polls += 1 }
   if received.kind is :declaration(reference) {
     @delivered.push(reference)
     @gateway_sends("ACK REF={reference}", reference)
@@ -57,9 +60,11 @@ fn World.warehouse_sends(edit self, contents: Str) {
   @transmit(line_of("> {@warehouse_count + 1} {contents}"))
 }
 
+fn World.resolved(self) -> Resolution { resolve.resolve(@journal, named_types: @named_types) }
+
 // The link may drop again partway through a recovery.
 fn World.recover(edit self, at_most: Int) {
-  for proposed in resolve.resolve(@journal).recovery.messages.first_items(at_most) {
+  for proposed in @resolved().recovery.messages.first_items(at_most) {
     @transmit(journal.sent_line(proposed))
   }
 }
@@ -78,7 +83,7 @@ fn World.reconnect(edit self, is_reset: Bool) {
   @gateway_sends(logon)
 }
 
-type Event = declare | heartbeat | lose_out | lose_in | mend | reconnect | recover(u8)
+type Event = declare | heartbeat | poll | lose_out | lose_in | mend | reconnect | recover(u8)
 type Day = List<Event> where it.size <= 30
 
 fn World.play(edit self, day: Day) {
@@ -92,6 +97,7 @@ fn World.play(edit self, day: Day) {
         @warehouse_sends("HEARTBEAT")
         @gateway_sends("HEARTBEAT")
       }
+      :poll => @warehouse_sends("STATUS")
       :lose_out => @is_out_down = true
       :lose_in => @is_in_down = true
       :mend => {
@@ -102,7 +108,7 @@ fn World.play(edit self, day: Day) {
       :recover(at_most) => @recover(at_most)
     }
 
-    acknowledged = with_status(resolve.resolve(@journal), :acknowledged)
+    acknowledged = with_status(@resolved(), :acknowledged)
     expect acknowledged.all(reference => @delivered.has(reference))
   }
 }
@@ -111,7 +117,7 @@ fn World.play(edit self, day: Day) {
 fn World.settle(edit self) -> Resolution {
   @reconnect(is_reset: false)
   @recover(1000)
-  result = resolve.resolve(@journal)
+  result = @resolved()
   expect result.faults == [] and result.gaps == []
   expect result.recovery.messages == [] and result.recovery.undone == []
   expect @expected == @warehouse_count + 1 and result.received == @history.size
@@ -130,6 +136,18 @@ test "every declaration is delivered once, in order, and acknowledged" (day: Day
   world.play(day)
   result = world.settle()
   expect world.delivered == world.filed
+  expect with_status(result, :acknowledged) == world.filed and not result.needs_attention()
+}
+
+test "with polls named as housekeeping, every declaration arrives and no stale poll does" (
+  day: Day,
+) {
+  // A careless clerk names declarations too.
+  var world = World { named_types: Set.of(["STATUS", "DECLARATION"]) }
+  world.reconnect(is_reset: false)
+  world.play(day)
+  result = world.settle()
+  expect world.delivered == world.filed and world.stale_polls == 0
   expect with_status(result, :acknowledged) == world.filed and not result.needs_attention()
 }
 

@@ -1,5 +1,6 @@
 // Compares the resolver with a slow model, on journals of one series that obey no rules at all.
 // The model is written from the rules in README.md and NOTES.md, and takes one number at a time.
+import ./faults { Fault }
 import ./helpers { line_of }
 import ./resolve
 
@@ -12,6 +13,7 @@ type Body =
   | heartbeat
   | logon
   | notice
+  | poll
   | declaration(Reference)
   | ack(Reference)
   | request(Small, Extra?)
@@ -27,6 +29,7 @@ fn Line.contents(self) -> Text {
     :heartbeat => "HEARTBEAT"
     :logon => "LOGON"
     :notice => "NOTICE"
+    :poll => "STATUS"
     :declaration(reference) => "DECLARATION REF={reference}"
     :ack(reference) => "ACK REF={reference}"
     :request(first, none) => "RESEND FROM={first}"
@@ -46,7 +49,12 @@ fn Line.end(self) -> Int {
 }
 
 fn Line.covers(self, number: Int) -> Bool { @number <= number <= @end() }
-fn Line.is_business(self) -> Bool { @body is :notice | :declaration(_) | :ack(_) }
+
+// Rule 1 holds even if DECLARATION is named.
+fn Line.is_business(self, named_types: [Text]) -> Bool {
+  is_named = named_types.has(@contents().cut(' ').0)
+  @body is :declaration(_) or (@body is :notice | :poll | :ack(_) and not is_named)
+}
 
 fn Line.is_reversed(self) -> Bool {
   if @is_sent { @body is :ack(_) } else { @body is :declaration(_) }
@@ -96,16 +104,29 @@ fn numbering(lines: [Line]) -> Numbering {
   result
 }
 
-fn model_answer(lines: [Line], believed: [Line], numbers: Numbering, number: Int) -> Text {
+fn has_business(lines: [Line], is_sent: Bool, number: Int, named_types: [Text]) -> Bool {
+  lines.any(
+    line => line.is_sent == is_sent
+      and line.number == number
+      and line.is_business(named_types)
+      and not line.is_reversed()
+  )
+}
+
+fn model_answer(
+  lines: [Line],
+  believed: [Line],
+  numbers: Numbering,
+  number: Int,
+  named_types: [Text],
+) -> Text {
   if not numbers.wanted.has(number) { return "" }
   first = original(believed, true, number) else return "unanswered"
-  if first.is_business() {
+  if first.is_business(named_types) {
     return Line { ..first, is_duplicate: true }.text().trim()[2..]
   }
 
-  is_shared = lines.any(
-    line => line.is_sent and line.number == number and line.is_business() and not line.is_reversed()
-  )
+  is_shared = has_business(lines, true, number, named_types)
   if is_shared or numbers.reused.has(number) { "unanswered" } else { "skipped" }
 }
 
@@ -138,19 +159,38 @@ fn without_old_numbers(lines: [Line], is_sent: Bool) -> List<Line> {
   kept
 }
 
-fn compare(lines: [Line]) {
+// Each gap filler that's believed is a fault for the first business that it skips.
+fn wrong_skips(lines: [Line], refused: [Int], named_types: [Text]) -> List<Fault> {
+  var found = List<Fault>()
+  for at, line in lines {
+    if line.body is not :filler(_) or refused.has(at + 1) { continue }
+    for number in line.number..=line.end() {
+      if has_business(lines[..at], line.is_sent, number, named_types) {
+        found.push(Fault { line: at + 1, problem: :skips_business(number) })
+        break
+      }
+    }
+  }
+
+  found
+}
+
+fn compare(lines: [Line], named_types: [Text]) {
   var believed = List<Line>(), refused = List<Int>(), old_lines = List<Line>()
   for at, line in lines {
     if is_old(believed, line) { old_lines.push(line) }
     if is_believed(believed, line) { believed.push(line) } else { refused.push(at + 1) }
   }
 
-  result = resolve.resolve(lines.map(line => line.text()).join(""))
+  result =
+    resolve.resolve(lines.map(line => line.text()).join(""), named_types: Set.of(named_types))
   expect (result.sent, result.received) == (highest(believed, true), highest(believed, false))
   expect result.faults
       .filter(fault => fault.problem is :old_number(_) | :changed(_) | :reversed)
       .map(fault => fault.line)
     == refused
+  expect result.faults.filter(fault => fault.problem is :skips_business(_))
+    == wrong_skips(lines, refused, named_types)
 
   may_be_afresh = old_lines.any(line => line.is_sent) and old_lines.any(line => not line.is_sent)
   expect result.recovery.undone.has(:counting_afresh) == may_be_afresh
@@ -161,7 +201,8 @@ fn compare(lines: [Line]) {
   numbers = numbering(lines)
   for number in 1..numbers_tried {
     if not may_be_afresh {
-      expect real_answer(result, number) == model_answer(lines, believed, numbers, number)
+      expect real_answer(result, number)
+        == model_answer(lines, believed, numbers, number, named_types)
     }
 
     has_arrived = believed.any(line => not line.is_sent and line.covers(number))
@@ -183,15 +224,25 @@ fn compare(lines: [Line]) {
   }
 }
 
-test "the resolver agrees with the model" (lines: Lines) {
-  compare(lines)
+fn compare_with_requests(lines: [Line], named_types: [Text]) {
+  compare(lines, named_types)
 
   // Few random journals end with a request that's believed, so add one for everything.
   asked =
     lines + [Line { is_sent: false, number: 10, is_duplicate: false, body: :request(1, none) }]
-  compare(asked)
+  compare(asked, named_types)
 
   // Most long ones have old numbers from both sides, and then nothing is answered.
-  compare(without_old_numbers(asked, is_sent: true))
-  compare(without_old_numbers(asked, is_sent: false))
+  compare(without_old_numbers(asked, is_sent: true), named_types)
+  compare(without_old_numbers(asked, is_sent: false), named_types)
+}
+
+test "the resolver agrees with the model" (lines: Lines) { compare_with_requests(lines, []) }
+
+type TypeName = notice | ack | declaration | heartbeat | resend | gapfill
+
+test "it agrees when types are named as housekeeping" (lines: Lines, others: List<TypeName>) {
+  var named_types = others.map(other => other.name.upper_ascii())
+  named_types.push("STATUS")
+  compare_with_requests(lines, named_types)
 }

@@ -1,5 +1,6 @@
 // Compares `--confirmed` and `--refile` with a slow model, written from the ticket. It starts from
-// the result without them, which model.tests checks.
+// the result without them, which model.tests checks. Rule 12 is tried on the same journals.
+import ./declarations { Listing }
 import ./helpers { journal_of }
 import ./journal
 import ./resolve { Resolution }
@@ -11,6 +12,7 @@ type Step =
   | declares_under_old_number(Reference)
   | declares_differently(Reference)
   | acknowledges(Reference)
+  | polls
   | skips_everything
   | asks_for_everything
   | tears_a_line
@@ -56,6 +58,7 @@ fn Link.play(edit self, step: Step) {
     :declares_under_old_number(reference) => @text += journal_of("> 1 {@draft(reference, "rosé")}")
     :declares_differently(reference) => @send(@draft(reference, "gin"))
     :acknowledges(reference) => @receive("ACK REF={reference}")
+    :polls => @send("STATUS")
     :skips_everything => @text += journal_of("> 1 dup GAPFILL TO={@sent}")
     :asks_for_everything => @receive("RESEND FROM=1")
     :tears_a_line => {
@@ -168,5 +171,31 @@ test "both options agree with the model" (
     link.play(step)
     compare(link, confirmed.map(one => copy one.name), named.map(one => copy one.name))
     compare(link, [], ["d", "c", "b", "a"])
+  }
+}
+
+fn expect_same_counters_and_statuses(a: Resolution, b: Resolution) {
+  expect (a.series, a.sent, a.received, a.gaps) == (b.series, b.sent, b.received, b.gaps)
+
+  // A number that can't be skipped may hold up a new filing, which is missing either way.
+  expect a.declarations.map(row => Listing { ..row, refiled_as: none })
+    == b.declarations.map(row => Listing { ..row, refiled_as: none })
+}
+
+test "named housekeeping changes no counter and no declaration's status" (
+  before: Steps,
+  after: Steps,
+  on_list: References,
+) {
+  confirmed = Set.of(on_list.map(one => copy one.name))
+  named: Set<Text> = Set.of(["a", "b"])
+  named_types: Set<Text> = Set.of(["STATUS", "DECLARATION", "ACK", "RESEND", "LOGON"])
+  var link = Link {}
+  for step in before + [:polls, :declares(:a)] + after {
+    link.play(step)
+    expect_same_counters_and_statuses(
+      resolve.resolve(link.text, confirmed, named, named_types),
+      resolve.resolve(link.text, confirmed, named),
+    )
   }
 }
