@@ -72,6 +72,31 @@ check(
     ["--confirmed", "customs"] + [f"--refile=GB-{n}" for n in reversed(named)],
 )
 
+types = [f"POLL{n}" for n in range(20_000)]
+housekeeping = [f"--housekeeping={name}" for name in types]
+
+check(
+    "one gap filler skips a long run of polls, of many named types",
+    [line(">", n, types[n % len(types)]) for n in range(1, COUNT)]
+    + [line(">", COUNT, declaration(COUNT)), line("<", 1, "RESEND|FROM=1")],
+    [line(">", 1, f"GAPFILL|TO={COUNT - 1}", True), line(">", COUNT, declaration(COUNT), True)],
+    0, "outstanding", 1,
+    housekeeping,
+)
+
+# Copying the named types for each series would take too long.
+check(
+    "a poll was skipped in each of many series",
+    [
+        line(">", 1, "LOGON|RESET=Y") + line("<", 1, "LOGON|RESET=Y")
+        + line(">", 2, types[n % len(types)]) + line(">", 2, "GAPFILL|TO=2", True)
+        for n in odd
+    ],
+    [],
+    0, "missing", 0,
+    housekeeping,
+)
+
 check(
     "a comment comes first, and CR alone ends each line",
     ["# Thursday\r"] + [line(">", n, declaration(n)).replace("\n", "\r") for n in odd],
