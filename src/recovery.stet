@@ -1,6 +1,7 @@
 // What the warehouse should send next, to bring both sides back into step.
 import ./counter { Counter, Highest }
 import ./filings { Refusal }
+import ./journal { Entry }
 import ./meaning
 import ./message { Message, Number }
 import ./numbers { Span }
@@ -83,6 +84,12 @@ pub fn plan(series: Series) -> Recovery {
     result.messages == [] and result.undone == [:counting_afresh]
   } else {
     result.accounts_for_requests(series)
+  }
+
+  claim every entries: List<Entry> {
+    if series.reflects(entries) {
+      rules.answers_requests(result, entries, series.sent.named_types)
+    }
   }
 
   // A side may be counting from 1 again, and then an old number would mean another message to it.

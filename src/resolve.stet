@@ -40,7 +40,7 @@ pub fn resolve(
 
   claim rules.answers_requests(result.recovery, in_force, named_types)
 
-  // Rules 4, 5 and 9, in every series.
+  // Rules 4, 5 and 9, in every series. By rule 12, the counters depend on the journal alone.
   claim every entries in all { reports_refusals(result.faults, entries) }
   claim result.series == all.size
     and result.sent == meaning.highest(in_force, :warehouse)
@@ -67,6 +67,7 @@ pub fn resolve(
   var listings = List<Listing>(), faults = List<Fault>()
   for index, entries in take resets.split(journal.parse(text)) {
     invariant index == 0 or (current.ordinal == index and current.reflects(all[index - 1]))
+    invariant identical(current.sent.named_types, shared_types)
     invariant every done in all[..index] { reports_refusals(faults, done) }
     invariant register.papers == all[..index].flat_map(done => meaning.paperwork(done))
     invariant every line in listings { line.reference is none and line.standing.status is :missing }
@@ -80,10 +81,12 @@ pub fn resolve(
 
   listings.append(register.list(current, confirmed))
   listings.sort_by(listing => Int(listing.standing.status))
+  prove every at, entries in all { rules.lists_what_was_lost(listings, entries, at + 1) }
   faults.extend(register.faults)
   faults.sort_by(fault => fault.line)
 
   var planned = recovery.plan(current)
+  prove rules.answers_requests(planned, in_force, named_types)
   spec (listed, without_filings) = (listings, planned)
   filings.file_again(named, register, current, edit listings, edit planned)
   proof filings.requests_stay_answered(planned, without_filings, current)
@@ -106,12 +109,14 @@ fn follow_series(
   edit register: Register,
 ) -> Series {
   claim result.ordinal == ordinal and result.reflects(old entries)
+  claim identical(result.sent.named_types, named_types)
   claim register.papers == (old register).papers + meaning.paperwork(old entries)
 
   var series = Series.new(ordinal, named_types)
   for at, entry in take entries {
     // The series always has what the entries so far mean, which is what the rules rest on.
     invariant series.reflects((old entries)[..at])
+    invariant identical(series.sent.named_types, named_types)
     invariant register.papers == (old register).papers + meaning.paperwork((old entries)[..at])
 
     verdict = series.follow(entry, proof_only((old entries)[..at]))

@@ -22,6 +22,24 @@ pub spec fn skips_only_housekeeping(
   }
 }
 
+// The harm that rule 1 guards against: no choice of types lets a declaration's number be skipped.
+pub proof fn loses_no_declaration(
+  written: Message,
+  entries: [Entry],
+  named_types: Set<Text>,
+  sent: Message,
+) {
+  require skips_only_housekeeping(written, entries, named_types)
+  require written.kind is :gap_filler(_), sent.kind is :declaration(_)
+  require any entry in entries {
+    entry.sender is :warehouse and entry.reading == :intact(sent)
+  }
+
+  claim not written.covers(sent.number)
+
+  prove meaning.carried_business(entries, :warehouse, sent.number, named_types)
+}
+
 // Rule 2. Anything but a gap filler is a marked, exact copy, or else a request or a new filing
 // under an unused number.
 pub spec fn reuses_no_number(written: Message, entries: [Entry]) -> Bool {

@@ -70,6 +70,7 @@ pub fn Series.may_be_counting_afresh(self) -> Bool {
 pub fn Series.follow(edit self, entry: Entry, earlier: ProofOnly<List<Entry>>) -> Verdict {
   proved require @reflects(earlier)
   claim @ordinal == old @ordinal
+  claim identical(@sent.named_types, (old @sent).named_types)
   claim @reflects(earlier + [entry]) and result.is_right(earlier, entry)
 
   match entry.reading {
