@@ -36,10 +36,23 @@ Run it once the link has logged on again. `--out` saves just the recovery messag
 
 It exits with 0 if all is well or the recovery messages are all that's needed, 1 if there's a fault, something left undone or something missing that isn't being filed again, 2 if it can't start, and 3 if the output can't be written. It can't start if the command line is wrong, the journal or customs' list can't be read, two of the files are the same, or `--out` holds a journal or a new filing.
 
+## Skipping routine messages
+If your link software sends routine messages of its own, such as `STATUS` polls, give `--housekeeping TYPE` for each of their types, so that declarations don't queue behind them after a drop:
+
+    tmp/main link.journal --housekeeping STATUS --housekeeping PING --out recovery
+
+For that run, those messages count as housekeeping. When the gateway asks for one, a gap filler skips it, along with any housekeeping next to it. A gap filler in the journal, from either side, isn't a fault for skipping one. The type has to match exactly, in case too. The option works with all the others, and never changes a counter or a declaration's status.
+
+**Keep giving the option on later runs,** since the journal doesn't record it. Without it, the gap fillers that skipped those messages are reported as faults, even after a reset.
+
+A declaration is never skipped, so `--housekeeping DECLARATION` changes nothing. Nor is a number skipped if a damaged line may have had it, or anything but housekeeping also used it. It's left undone, as a heartbeat's would be, and nothing is filed again behind it. Restore the damaged line, or agree a reset.
+
 ## Settling missing declarations
 1. **Agree a reset** with the gateway, if the link can't be brought back into step without one. Once both logons are in the journal, whatever wasn't acknowledged is listed as missing.
 2. **Check with customs.** Save the references that it has in one UTF-8 file, one on each line. Blank lines, white space around a reference, a byte order mark and references that the journal doesn't have are ignored.
 3. **Run with both options,** giving `--refile` for each missing declaration that customs lacks. Either option also works alone.
+
+   A reference may be listed twice: as missing, and as acknowledged with "the journal has no intact copy". It was then acknowledged before the journal's first intact copy. **Check with customs before you name one of those,** since it will be filed again.
 
        tmp/main link.journal --confirmed customs.txt --refile GB-3002 --refile GB-3003 --out recovery
 
@@ -85,8 +98,8 @@ The journal has one message on each line, in the order that the warehouse saw th
 | `RESEND` | `FROM`, optional `TO` | yes | Asks for those numbers again. With no `TO`, it asks for all that have been sent since. |
 | `GAPFILL` | `TO` | yes | Skips its own number and all up to and including `TO`. |
 | `DECLARATION` | `REF` | no | A goods declaration from the warehouse. |
-| `ACK` | `REF` | no | The gateway has that declaration. |
-| anything else | | no | Resent like a declaration, but not listed. |
+| `ACK` | `REF` | only if named | The gateway has that declaration. |
+| anything else | | only if named | Otherwise resent like a declaration. It isn't listed. |
 
 A reset is agreed when one side sends a `LOGON` with `SEQ=1` and `RESET=Y`, and the other answers with the same. Both then count in a new *series*, and nothing from the old one can be resent. If either logon's line is damaged, restore it or agree another reset, since nothing is safe to send. NOTES.md has the finer rules.
 
@@ -98,7 +111,7 @@ A fresh count can go unseen if the journal shows old numbers from only one side.
 **"A message follows a comment."** Nothing on that line is believed. Put back the line break before each message's `>` or `<`, or turn each lone CR into a line feed. If a note only quotes the message, move it to a line of its own with just `#` before its mark. `#` sets aside one message, so give each its own line.
 
 ## What's proved and what's tested
-These are proved for any journal, by the numbers of the rules in NOTES.md. src/rules.stet and src/meaning.stet have the exact terms.
+These are proved for any journal and any types named by `--housekeeping`, by the numbers of the rules in NOTES.md. Housekeeping includes those types, but never a declaration. src/rules.stet and src/meaning.stet have the exact terms.
 
 1. A gap filler skips only numbers whose original in the current series is housekeeping, that no intact declaration has used, even wrongly, and that no damaged line may have had. Each damaged line is taken to have had at most one number, the next. That holds for the `TO` in the line that's written.
 2. A resend's line has its original's number and contents, the duplicate mark, and the right length and checksum. A new request or filing takes a number above the warehouse's highest. That no two requests share a number, and that neither is written while the count is in doubt, is only tested.
@@ -111,10 +124,11 @@ These are proved for any journal, by the numbers of the rules in NOTES.md. src/r
 9. A comment is a fault, and isn't believed, if a `>` or `<`, any white space and an intact message come after something other than `#` and white space. Any other comment isn't read. An intact message here is one that the program would accept on a line of its own, with the right mark.
 10. A new filing has a named reference, and the exact contents of the only declaration with that reference, which is listed as missing with the new number. No line gives a new number without such a filing. New filings come last, no two have the same reference, and each has a number above the warehouse's highest and above every message before it. A number that only a damaged line may have had doesn't count. Nothing on customs' list is filed again, and nor is anything that rule 6 always shows as acknowledged. Each named reference is either filed or left undone, unless the one thing left undone is that nothing is safe to send. That the reason is the right one, and so that none is refused without cause, is only tested.
 11. Rule 6 holds whatever customs' list says, so the list makes nothing acknowledged. A line is confirmed only if its reference is on the list and isn't shared, and no such line stays missing. The resends, gap fillers and requests are worked out without either option, and filing again only adds new filings after them. Reading the list's file, and that an outstanding declaration isn't confirmed, are only tested.
+12. The series and each side's highest number depend on the journal alone, and rule 6 holds whatever types are named. That `--housekeeping` leaves the gateway's gaps and each declaration's exact status as they were is only tested.
 
 It's also proved that no index, sum, lookup or range check in the program's own code can fail.
 
-The proofs of all but rule 7 stop at the result, and at the text of the recovery messages. Only tested: that the command prints that result and saves that text, the exit code, the order of the messages beyond rule 10, asking for the gateway's gaps, the series and number on a declaration's line, and the faults for a skipped declaration, a request that goes too far and a reused reference. The tests include slow models of a series, of resets and of both options, a simulated gateway on a link that loses messages, and large journals.
+The proofs of all but rule 7 stop at the result, and at the text of the recovery messages. Only tested: that the command prints that result and saves that text, the exit code, the order of the messages beyond rule 10, asking for the gateway's gaps, the series and number on a declaration's line, that neighbouring numbers share a gap filler, and the faults for skipping what isn't housekeeping, a request that goes too far and a reused reference. The tests include slow models of a series, of resets, and of `--confirmed` and `--refile`, a simulated gateway on a link that loses messages, and large journals.
 
 A line's `>` or `<` is outside its checksum, so damage that turns one into the other is seen only on a declaration or an acknowledgement. Damage that turns it into `#` isn't seen, and nor is a message that has both lost its mark and been joined to a comment.
 

@@ -1,5 +1,5 @@
-// resend-resolver JOURNAL [--confirmed FILE] [--refile REF]... [--housekeeping TYPE]... [--out
-// FILE]
+// resend-resolver JOURNAL [--confirmed FILE] [--refile REF]... [--housekeeping TYPE]...
+//   [--out FILE]
 //
 // This is the only module that uses files or the terminal.
 must only panic explicitly
