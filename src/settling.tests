@@ -157,7 +157,43 @@ fn compare(link: Link, confirmed: [Text], named: [Text]) {
 
   // Once the messages are in the journal, they're no fault, and the same command files nothing.
   later = resolve.resolve(link.text + lines, Set.of(confirmed), Set.of(named))
-  expect later.faults == plain.faults and later.recovery.messages == []
+  expect later.faults == plain.faults
+
+  // That's unless new requests have taken all the numbers that held the filings up.
+  blocking = plain.recovery.undone.filter(undone => undone is :unanswered(_))
+  is_freed = not blocking.is_empty()
+    and blocking.all(
+      undone => undone is :unanswered(span) and link.sent < span.first and span.last <= number
+    )
+  if is_freed {
+    expect filed == []
+    expect later.recovery.messages.all(
+      sent => sent.kind is :declaration(_) and not sent.is_duplicate
+    )
+    compare(Link { ..link, text: link.text + lines, sent: number }, confirmed, named)
+  } else {
+    expect later.recovery.messages == []
+  }
+}
+
+test "a filing that was held up is made once a request has taken the unanswered number" {
+  var link = Link {}
+  steps: Steps = [
+    :declares(:a),
+    :resets,
+    :loses_gateway_message,
+    :tears_a_line,
+    :tears_a_line,
+    :polls,
+    :asks_for_everything,
+  ]
+  for step in steps { link.play(step) }
+  compare(link, [], ["a"])
+
+  first = lines_of(resolve.resolve(link.text, named: Set.of(["a"])))
+  expect first == journal_of("> 1 dup GAPFILL TO=1, > 2 dup STATUS, > 3 RESEND FROM=2 TO=2")
+  expect lines_of(resolve.resolve(link.text + first, named: Set.of(["a"])))
+    == journal_of("> 4 DECLARATION REF=a GOODS=rosé")
 }
 
 test "both options agree with the model" (
