@@ -111,25 +111,41 @@ A fresh count can go unseen if the journal shows old numbers from only one side.
 **"A message follows a comment."** Nothing on that line is believed. Put back the line break before each message's `>` or `<`, or turn each lone CR into a line feed. If a note only quotes the message, move it to a line of its own with just `#` before its mark. `#` sets aside one message, so give each its own line.
 
 ## What's proved and what's tested
-These are proved for any journal and any types named by `--housekeeping`, by the numbers of the rules in NOTES.md. Housekeeping includes those types, but never a declaration. src/rules.stet and src/meaning.stet have the exact terms.
+These are proved for any journal and any options, and are numbered as the rules in NOTES.md are. Housekeeping includes the types named by `--housekeeping`, but never a declaration. A number is *old* if it's no higher than one that its sender has already used in the series. src/rules.stet and src/meaning.stet have the exact terms.
 
-1. A gap filler skips only numbers whose original in the current series is housekeeping, that no intact declaration has used, even wrongly, and that no damaged line may have had. Each damaged line is taken to have had at most one number, the next. That holds for the `TO` in the line that's written.
-2. A resend's line has its original's number and contents, the duplicate mark, and the right length and checksum. A new request or filing takes a number above the warehouse's highest. That no two requests share a number, and that neither is written while the count is in doubt, is only tested.
-3. Each number that was sent, or that a damaged line may have had, and that the gateway has asked for since, is resent or skipped if the journal allows it, and is otherwise left undone. No other number is. While a reset is unsettled, as NOTES.md defines it, nothing is written, and that's left undone instead. The same goes while rule 8 applies. That these keep back the old series when a reset's logons are damaged is only tested.
-4. An old number without the duplicate mark is a fault on its line. It moves neither counter, and it requests, answers and acknowledges nothing. Counting starts again only where one side proposed a reset, and the other agreed before it lapsed. That every agreed reset does count is only tested.
-5. Every line is read, unless it's blank or a comment that rule 9 lets pass. One with the wrong length or checksum is a fault, and counts for as little as an old number. A message is taken to have the number, mark, type, range and reference that its line gives. That a well-formed message is never refused is only tested, though its length and checksum are proved to pass.
-6. Each declaration with an intact line has its own line on the list, and those with the same contents count as one. It's shown as acknowledged only if the gateway sent a believed acknowledgement of its reference, before any different declaration had that reference, and it always is if that came after it and wasn't a repeat. Where messages cross a reset, all of the old series counts as coming first. Of declarations that share a reference, at most one is. A number with no intact copy is listed as missing, and so is one that a damaged line of the warehouse's may have had. Whether any other declaration is outstanding or missing is only tested.
-7. At most one file is written, and only after it was checked against the files of the journal and customs' list, and for holding a journal. The checks themselves are only tested, and another program could replace the file after them.
-8. Once each side has sent an intact message with an old number and no duplicate mark in the current series, other than a reset's logon, there are no recovery messages. The one thing left undone is that, or else an unsettled reset.
-9. A comment is a fault, and isn't believed, if a `>` or `<`, any white space and an intact message come after something other than `#` and white space. Any other comment isn't read. An intact message here is one that the program would accept on a line of its own, with the right mark.
-10. A new filing has a named reference, and the exact contents of the only declaration with that reference, which is listed as missing with the new number. No line gives a new number without such a filing. New filings come last, no two have the same reference, and each has a number above the warehouse's highest and above every message before it. A number that only a damaged line may have had doesn't count. Nothing on customs' list is filed again, and nor is anything that rule 6 always shows as acknowledged. Each named reference is either filed or left undone, unless the one thing left undone is that nothing is safe to send. That the reason is the right one, and so that none is refused without cause, is only tested.
-11. Rule 6 holds whatever customs' list says, so the list makes nothing acknowledged. A line is confirmed only if its reference is on the list and isn't shared, and no such line stays missing. The resends, gap fillers and requests are worked out without either option, and filing again only adds new filings after them. Reading the list's file, and that an outstanding declaration isn't confirmed, are only tested.
-12. The series and each side's highest number depend on the journal alone, and rule 6 holds whatever types are named. That `--housekeeping` leaves the gateway's gaps and each declaration's exact status as they were is only tested.
+1. A gap filler skips a number only if the current series shows it as housekeeping, no intact declaration has used it, and no damaged line may have had it.
+2. A resend has its original's number and contents, the duplicate mark, and the right length and checksum. A new request or filing takes a number above the warehouse's highest. It's only tested that no two requests share a number, and that no request or filing is written while the next number is in doubt.
+3. Each number that the gateway is waiting for is resent or skipped if the journal allows it, and is otherwise left undone. No other number is. A request covers only the numbers that may have been sent before it. While a reset is unsettled or rule 8 applies, nothing is written, and you're told why. Noticing a reset whose logons are damaged is only tested.
+4. An old number without the duplicate mark is a fault. It moves neither counter, and it requests, answers and acknowledges nothing. Counting starts again only where one side's reset logon follows the other's, before that proposal has lapsed.
+5. Every line is read, unless it's blank or a comment that rule 9 lets pass. One with the wrong length or checksum is a fault, and isn't believed. A message is read with the number, mark, type, range and reference that its line gives. A right length and checksum always pass, but it's only tested that valid fields do.
+6. Each declaration with an intact line is listed, and those with the same contents count as one.
+   - It's shown as acknowledged only if the gateway acknowledged its reference before any different, intact declaration had it. Of those that share a reference, at most one is.
+   - It always is if that acknowledgement came after it, was believed and wasn't a repeat. But see the first limit below.
+   - A number with no intact copy is listed as missing, and so is one that a damaged line of the warehouse's may have had. Whether any other declaration is outstanding or missing is only tested.
+7. At most one file is written, and only after checks that it isn't the journal or customs' list, and doesn't hold a journal. The checks themselves are only tested. Of files that are piped in, they protect a plain journal, but not a compressed or UTF-16 one, or customs' list. Another program could also replace the file after them.
+8. Once both sides have sent an old number with no duplicate mark in the current series, nothing is written, and you're told why. A damaged line or a reset's logon doesn't count as one.
+9. A comment is a fault, and isn't believed, if a `>` or `<` and an intact message come after something other than `#` and white space. Any other comment is ignored.
+10. A declaration is filed again only if you named it, it's listed as missing and its reference isn't shared. So nothing on customs' list is, nor anything that rule 6 always shows as acknowledged.
+    - It's filed once in a run, with its exact contents, and the list gives its new number. The list announces no other filing.
+    - New filings come last. Each has a number above the warehouse's highest and every message before it, though a damaged line may have had that number.
+    - Each named reference is filed or left undone, unless nothing is safe to send. It's only tested that the reason is right, and so that none is refused without cause.
+11. Customs' list makes nothing acknowledged. A declaration is confirmed only if its reference is on the list and isn't shared, and no such declaration stays missing. Neither `--confirmed` nor `--refile` changes what's resent or skipped. It's only tested that they change no request, and that an outstanding declaration isn't confirmed.
+12. `--housekeeping` changes neither the series nor either side's highest number. It's only tested that it leaves the gateway's gaps and each declaration's exact status as they were.
 
 It's also proved that no index, sum, lookup or range check in the program's own code can fail.
 
-The proofs of all but rule 7 stop at the result, and at the text of the recovery messages. Only tested: that the command prints that result and saves that text, the exit code, the order of the messages beyond rule 10, asking for the gateway's gaps, the series and number on a declaration's line, that neighbouring numbers share a gap filler, and the faults for skipping what isn't housekeeping, a request that goes too far and a reused reference. The tests include slow models of a series, of resets, and of `--confirmed` and `--refile`, a simulated gateway on a link that loses messages, and large journals.
+The rules share these limits:
+- **It isn't proved that the right two logons are taken as a reset.** After a reset's logon is lost or damaged, they may not be. An agreed reset can then be reported as unsettled, and an acknowledged declaration can be listed as outstanding or missing, and be filed again if you name it. REVIEWS.md has both bugs.
+- **A damaged line is taken to have had just one number,** the next, even if it holds several messages. If that number next appears on a duplicate, the duplicate is taken to be what the line held.
+- **Some damage isn't seen.** A line's `>` or `<` is outside its checksum, so a swap is seen only on a declaration or an acknowledgement. A message goes unnoticed if its mark becomes `#`, or if it's joined to a comment and is also damaged or unmarked.
+- **Reading customs' list is only tested.** A line that isn't UTF-8 is passed over with no warning, and rules 10 and 11 don't cover it.
 
-A line's `>` or `<` is outside its checksum, so damage that turns one into the other is seen only on a declaration or an acknowledgement. Damage that turns it into `#` isn't seen, and nor is a message that has both lost its mark and been joined to a comment.
+Apart from rule 7, the proofs stop at the answer that's worked out, and the text of its recovery messages. These are only tested:
+- reading the options, printing the report, saving the messages, and the exit code
+- asking for the gateway's gaps, the order of the messages beyond rule 10, and that neighbouring numbers share a gap filler
+- the series and number on a declaration's line
+- the faults for skipping what isn't housekeeping, a request that goes too far and a reused reference
+
+The tests include slow models of a series, of resets, and of `--confirmed` and `--refile`, a simulated gateway on a link that loses messages, and large journals.
 
 The journal is held in memory, which takes about seven times its size. Four million lines (230 MB) take about 6 seconds. Four million declarations take about as long, and 3 GB, with 60,000 of them filed again and the rest confirmed.
