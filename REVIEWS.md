@@ -55,3 +55,60 @@ Each of these was tried, and could hurt, though it looks deliberate. Those that 
 - **Should a duplicate heartbeat vouch for a damaged declaration?** After `> 3 DECLARATION REF=GB-2 (damaged), > 3 dup HEARTBEAT, > 4 HEARTBEAT, < 3 RESEND FROM=3`, number 3 is skipped, and isn't listed. The line is a fault.
 - **Should the gateway's damaged proposal hold up resends?** After `< 3 RESEND FROM=2, < 1 RESET (damaged)`, number 2 is resent, though README.md says that nothing is safe to send if either logon is damaged.
 - **Should `--out` protect more?** `cat customs.txt | tmp/main link.journal --confirmed /dev/stdin --out customs.txt` replaces customs' list. A journal that's put at `--out` while the input is being read is replaced too.
+
+## 2027-01-07, second review, at cc185c3
+
+Two more bugs were found in the built program, and bug 1 above is wider than it says. The shorthand is as above, and the numbering carries on.
+
+### What was tried
+- 5,000 sessions with a simulated gateway on a link with delay in both directions, so that requests, resends and either side's resets cross. No line was damaged, and nothing was lost during a reset. In 4,999, the right declarations were acknowledged, the link got back into step, and after `--confirmed` and `--refile`, customs had each declaration exactly once. The other one stopped at the second question below.
+- By hand: resets that are left unsettled, repeated or in a side's first line, lost answers to requests, a duplicate that follows a gap filler, and declarations whose fields resemble the protocol's.
+- The options in other orders and spellings, with values that look like options, and with names that aren't UTF-8. Process substitution for all three files, and output that's full, closed or appended to. Nothing was wrong.
+- A 2.2 GB journal (7 s). 300,000 each of descending duplicates, widely spaced numbers, gaps, overlapping requests and messages that cross a reset, a comment with a million false starts, and 30,000 new filings (under a second each).
+
+### Bugs
+**4. One damaged heartbeat ends the hold on an unsettled reset, and the wrong declaration is resent.**
+
+    > 1 LOGON, < 1 LOGON, > 2 DECLARATION REF=GB-1, > 3 HEARTBEAT,
+    > 1 RESET, < 1 RESET (damaged),
+    > 2 DECLARATION REF=GB-2, > 3 HEARTBEAT (damaged), > 4 HEARTBEAT,
+    < 2 RESEND FROM=2 TO=2
+
+Both sides are counting afresh, so the gateway wants GB-2.
+
+- *Right:* nothing is written, and "nothing is safe to send". README.md says so where either logon is damaged, and NOTES.md that a side which has counted up to its highest number again can't go back. The program does just that if line 8 is intact, and damage shouldn't make it surer.
+- *Seen:* GB-1 is resent as number 2, with "Left undone: none". Customs would get GB-1 in place of GB-2, perhaps for a second time. The four faults are reported, and GB-2 is listed as missing. `--refile GB-2` also writes a new filing.
+- *Also seen* if the gateway's logon was lost, or line 8 is set aside with `#`. And with both logons intact, if lines 5 and 6 are `< 1 RESET, < 3 HEARTBEAT, > 1 RESET` and the request is number 4. Of that case, the owner has decided that "nothing is then written until another reset is agreed".
+
+README.md warns of a wrong resend where a fresh count goes unseen. Here the reset is in the journal, and is reported.
+
+**5. A proposed reset holds nothing up if it's that side's first line in the journal.**
+
+    > 1 LOGON, > 2 DECLARATION REF=GB-1, < 1 RESET, < 2 RESEND FROM=2
+    < 500 HEARTBEAT, > 1 RESET
+
+These are two journals. In the first, the gateway answers a plain logon by proposing a reset. The second was begun just before the warehouse proposed one.
+
+- *Right:* nothing is written, and we're told that the reset is unsettled. README.md's rule 3 says so, and neither proposer has an old count in the journal to go back to. `> 1 LOGON, < 1 LOGON, < 3 HEARTBEAT, > 1 RESET` gets that answer.
+- *Seen:* the first resends GB-1 from the old count. The second writes `> 2 RESEND FROM=1 TO=499`, which asks under the new count for numbers of the old. Both exit with 0, and neither mentions the reset.
+
+**Bug 1 needs no lost or damaged logon,** though README.md's first limit says that it does.
+
+    < 1 RESET, < 1 RESET, > 1 RESET, > 1 RESET,
+    > 2 DECLARATION REF=GB-1, < 2 ACK REF=GB-1, < 1 RESET, > 1 RESET
+
+The gateway repeats its proposal, and the warehouse answers both. `< 1 LOGON, > 1 RESET` in place of the first four lines has the same effect, and has no fault until the last line.
+
+- *Right:* GB-1 stays acknowledged, and the last two lines are an agreed reset.
+- *Seen:* GB-1 is outstanding, with a second line that says "the journal has no intact copy", and nothing is safe to send. With the sides' logons swapped, GB-1 stays acknowledged, but the link is as stuck.
+
+### For the owner to decide
+Each of these was tried, and could hurt, though it looks deliberate. The first review's questions aren't asked again.
+
+- **Should two `--confirmed` lists be joined, or refused?** Only the last is read, with no warning, though `--refile` and `--housekeeping` add up. With `--confirmed monday --confirmed tuesday --refile GB-1`, GB-1 is filed again though it's on Monday's list, and it exits with 0.
+- **Should a proposer that had sent only its logon be taken to go back?** After `> 1 LOGON, < 1 LOGON, > 1 RESET, > 2 DECLARATION REF=GB-1, < 3 HEARTBEAT`, the proposal is still open, but a request for the gateway's old number 2 is written. After `> 1 LOGON, < 1 LOGON, > 2 DECLARATION REF=GB-1, < 1 RESET, < 2 RESEND FROM=2`, GB-1 is resent from the old count. The reset's line is a fault.
+- **Should a gap be asked for again once the gateway has moved on?** After `< 4 HEARTBEAT, > 4 RESEND FROM=2 TO=3, < 2 dup ACK REF=GB-1, < 5 HEARTBEAT, < 6 HEARTBEAT`, the resend of 3 has probably been lost. The counter says "without 3", but nothing is written or left undone, and it exits with 0. If 3 was an acknowledgement, its declaration stays outstanding until a logon.
+- **Should a declaration stay outstanding if the gateway may have skipped its acknowledgement?** After `> 2 DECLARATION REF=GB-1, < 3 HEARTBEAT, > 3 RESEND FROM=2 TO=2, < 2 dup GAPFILL TO=2`, nothing more will come. There's no fault, and customs' list can't confirm it until a reset.
+- **Should a padded reference match customs' list?** With `REF=GB-1 |`, the same padded reference on the list doesn't confirm it. It's shown as missing, the report doesn't show the space, and `--refile 'GB-1 '` files it again.
+- **May a declaration have its own `LEN`, `SUM` or second `TYPE` field?** `GOODS=pipe|LEN=6m|`, `SUM=120|` and `TYPE=spirit|` each make a line with the right checksum a damaged one, which can't be resent or restored. README.md allows "any others", and neither it nor NOTES.md reserves those tags.
+- **Should the report say when it has changed a recovery message?** A tab in a declaration is shown as U+FFFD, so the printed resend has the wrong length and checksum. Only NOTES.md says to send from `--out`.
