@@ -143,3 +143,13 @@ test "the confirmed are listed between the outstanding and the acknowledged" {
     + "> 2 DECLARATION REF=D"
   expect with_confirmed(shorthand, ["B"]) == "C cut_off, D awaited, B confirmed, A acknowledged"
 }
+
+test "agreeing to the gateway's proposal doesn't undo an acknowledgement" {
+  proposed = "{sent}, " + each(
+    "< 1 LOGON RESET=Y, < 2 ACK REF=A, > 3 DECLARATION REF=A KG=6",
+    "< 2 HEARTBEAT, < 1 LOGON RESET=Y, < 2 GAPFILL TO=5, < 3 ACK REF=A",
+  )
+
+  expect standings(proposed).ends_with("A acknowledged")
+  expect standings("{proposed}, > 1 LOGON RESET=Y").ends_with("A acknowledged")
+}

@@ -981,3 +981,59 @@ test "named housekeeping works with all the other options" with scenarios {
     )
   })
 }
+
+test "an acknowledged declaration isn't filed again after a lost logon and a reset" with scenarios {
+  text = journal_of(
+    "> 1 LOGON RESET=Y, > 2 DECLARATION REF=GB-1, < 2 ACK REF=GB-1, > 3 RESEND FROM=1 TO=1, "
+      + "< 1 dup GAPFILL TO=1, > 4 DECLARATION REF=GB-2, < 1 LOGON RESET=Y, > 1 LOGON RESET=Y"
+  )
+  with_journal(text, () => {
+    expect run_command("journal --refile GB-1 --refile GB-2") == CommandResult {
+      exit_code: 1,
+      stdout: """
+        Counters in series 2:
+          warehouse has reached 1
+          gateway has reached 1
+
+        Declarations:
+          missing       GB-2          series 1, number 4: it's being filed again as number 2
+          acknowledged  GB-1          series 1, number 2
+
+        Recovery messages:
+          > LEN=32|SEQ=2|TYPE=DECLARATION|REF=GB-2|SUM=1949f20c|
+
+        Left undone:
+          can't file GB-1 again: it's acknowledged
+
+        Faults: none
+
+        """,
+    }
+  })
+}
+
+test "a declaration stays acknowledged after an unanswered proposal and a reset" with scenarios {
+  text = journal_of(
+    "< 1 LOGON, > 1 LOGON RESET=Y, > 2 DECLARATION REF=GB-1, < 2 ACK REF=GB-1, "
+      + "< 1 LOGON RESET=Y, > 1 LOGON RESET=Y"
+  )
+  with_journal(text, () => {
+    expect run_command("journal") == CommandResult {
+      stdout: """
+        Counters in series 2:
+          warehouse has reached 1
+          gateway has reached 1
+
+        Declarations:
+          acknowledged  GB-1          series 1, number 2
+
+        Recovery messages: none
+
+        Left undone: none
+
+        Faults: none
+
+        """,
+    }
+  })
+}
