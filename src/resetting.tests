@@ -1,0 +1,119 @@
+// What has to hold however a reset goes wrong. Each side counts on from its own last reset logon,
+// whether or not the other has answered it.
+import ./helpers { journal_of }
+import ./journal { Side }
+import ./resolve { Resolution }
+
+type Reference = a | b
+
+type Step =
+  | resets(Side)
+  | beats(Side)
+  | tears_a_line(Side)
+  | logs_out(Side)
+  | declares(Reference)
+  | declares_a_differently
+  | acknowledges(Reference)
+  | gateway_skips_ahead  // It then uses the numbers that it skipped.
+
+type Steps = List<Step> where it.size <= 5
+
+fn all_steps() -> List<Step> {
+  var steps: List<Step> = [:declares_a_differently, :gateway_skips_ahead]
+  for side in Side.all {
+    steps.extend([:resets(side), :beats(side), :tears_a_line(side), :logs_out(side)])
+  }
+
+  for reference in Reference.all {
+    steps.extend([:declares(reference), :acknowledges(reference)])
+  }
+
+  steps
+}
+
+fn opposite(side: Side) -> Side {
+  if side is :warehouse { :gateway } else { :warehouse }
+}
+
+type Link { text: Text = "", counts: [Int; 2] = [0, 0] }
+
+fn Link.write(edit self, side: Side, contents: Str) {
+  @counts[Int(side)] += 1
+  @text += journal_of("{side.mark} {@counts[Int(side)]} {contents}")
+}
+
+fn Link.play(edit self, step: Step) {
+  match step {
+    :resets(side) => {
+      @counts[Int(side)] = 0
+      @write(side, "LOGON RESET=Y")
+    }
+    :beats(side) => @write(side, "HEARTBEAT")
+    :tears_a_line(side) => {
+      @counts[Int(side)] += 1
+      @text += journal_of("{side.mark} ?")
+    }
+    :logs_out(side) => @write(side, "LOGOUT")
+    :declares(reference) => @write(:warehouse, "DECLARATION REF={reference}")
+    :declares_a_differently => @write(:warehouse, "DECLARATION REF=a KG=6")
+    :acknowledges(reference) => @write(:gateway, "ACK REF={reference}")
+    :gateway_skips_ahead => @write(:gateway, "GAPFILL TO=99")
+  }
+}
+
+fn link_after(steps: [Step]) -> Link {
+  var link = Link {}
+  for step in steps { link.play(step) }
+  link
+}
+
+// A careless clerk names everything.
+fn Link.resolved(self) -> Resolution { resolve.resolve(@text, named: Set.of(["a", "b"])) }
+
+fn acknowledged_in(result: Resolution) -> List<Text> {
+  result.declarations.filter(row => row.standing is :acknowledged).filter_map(row => row.reference)
+}
+
+fn files_again(result: Resolution, reference: Text) -> Bool {
+  result.recovery.messages.any(
+    sent => sent.kind == :declaration(reference) and not sent.is_duplicate
+  )
+}
+
+fn expect_acknowledgements_last(before: [Step], steps: [Step]) {
+  var link = link_after(before), known = List<Text>()
+  for step in steps {
+    link.play(step)
+    result = link.resolved()
+    listed = acknowledged_in(result)
+    expect known.all(reference => listed.has(reference) and not files_again(result, reference))
+    known = listed
+  }
+}
+
+test "no later line undoes an acknowledgement" (
+  before: Steps,
+  proposer: Side,
+  between: Steps,
+  after: Steps,
+) {
+  acknowledged: List<Step> = [:resets(proposer), :declares(:a), :acknowledges(:a)]
+  expect_acknowledgements_last(
+    [],
+    before + acknowledged + between + [:resets(opposite(proposer))] + after,
+  )
+}
+
+test "an acknowledgement lasts, whatever three lines come between a reset's logons" {
+  set_time_limit(120s)
+  proposer = each(Side.all)
+  before: Steps = [:beats(:gateway), :declares(:a), :beats(:gateway), :resets(proposer)]
+  steps = all_steps()
+  for first in steps {
+    for second in steps {
+      for third in steps {
+        expect_acknowledgements_last(before, [first, second, third, :resets(opposite(proposer))])
+      }
+    }
+  }
+}
