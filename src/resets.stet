@@ -2,26 +2,44 @@
 // Each side's new count begins at its own logon, so messages that cross on the link are in
 // different series.
 import ./journal { Entry, Side, is_in_order }
+import ./message { Number, max_number }
 
 part proofs/resets
 
-// `at` is the proposal's position in its series, and `lines` counts the proposer's lines since,
-// itself included.
-type Proposal { proposer: Side, at: Int, lines: Int = 1 }
+type Proposal {
+  proposer: Side,
+  at: Int,              // its position in its series
+  position: Int,        // its position in the journal
+  reached: Number = 1,  // the proposer's new count so far
+}
 
 type Response = agrees | drops | waits
 
-fn Proposal.response(self, entry: Entry) -> Response {
+// `first_declared` has the position in the journal of each reference's first declaration.
+fn Proposal.response(self, entry: Entry, first_declared: Map<Text, Int>) -> Response {
   :intact(message) = entry.reading else return :waits
   if entry.sender == @proposer {
-    continues_new_count = message.number - 1 == @lines and not message.is_duplicate
+    continues_new_count = message.number - 1 == @reached and not message.is_duplicate
     if continues_new_count and message.kind is not :logon { :waits } else { :drops }
   } else if is_reset(entry) {
     :agrees
   } else if message.kind is :logon | :logout and not message.is_duplicate {
     :drops
+  } else if message.kind is :acknowledgement(reference)
+      and first_declared.get(reference) is some(declared)
+      and declared > @position {
+    // The gateway has read past the proposal, so any answer to it would have come by now.
+    :drops
   } else {
     :waits
+  }
+}
+
+fn Proposal.count(edit self, entry: Entry) {
+  if entry.sender != @proposer { return }
+  @reached = match entry.reading {
+    :intact(message) => message.last_number()
+    else => min(@reached + 1, max_number)
   }
 }
 
@@ -38,6 +56,16 @@ spec fn is_reset_logon(entry: Entry) -> Bool {
   entry.reading is :intact(message) and message.kind == :reset and not message.is_duplicate
 }
 
+// How far the sender of the proposal that begins `exchange` has counted since.
+spec fn new_count(exchange: [Entry]) -> Int {
+  if exchange.size <= 1 { return 1 }
+  last = exchange[exchange.size - 1]
+  before = new_count(exchange[..exchange.size - 1])
+  if last.sender != exchange[0].sender { return before }
+  :intact(message) = last.reading else return min(before + 1, max_number)
+  if message.kind is :gap_filler(to) { to } else { message.number }
+}
+
 // `exchange` begins with a proposal, and nothing after it has refused it, agreed to it or given it
 // up.
 spec fn is_open(exchange: [Entry]) -> Bool {
@@ -48,11 +76,26 @@ spec fn is_open(exchange: [Entry]) -> Bool {
       if last.sender == exchange[0].sender {
         not message.is_duplicate
           and message.kind != :logon
-          and message.number == sent_by(exchange, last.sender).size
+          and message.number == new_count(exchange[..exchange.size - 1]) + 1
       } else {
         message.is_duplicate or message.kind is not :logon | :logout | :reset
       }
     }
+}
+
+spec fn declares(entry: Entry, reference: Text) -> Bool {
+  entry.reading is :intact(message) and message.kind == :declaration(reference)
+}
+
+// At `at`, the other side acknowledges a reference that was first declared after the proposal at
+// `from`.
+spec fn overtakes(entries: [Entry], from: Int, at: Int) -> Bool {
+  0 <= from < at < entries.size
+    and entries[at].sender != entries[from].sender
+    and entries[at].reading is :intact(message)
+    and message.kind is :acknowledgement(reference)
+    and (any since in from + 1..at { declares(entries[since], reference) })
+    and every earlier in 0..=from { not declares(entries[earlier], reference) }
 }
 
 // One side's proposal at `from` was still open when the other side agreed to it at `to`. The series
@@ -61,6 +104,7 @@ spec fn begins_at(series: [Entry], entries: [Entry], from: Int, to: Int) -> Bool
   opaque
   0 <= from < to < entries.size
     and is_open(entries[from..to])
+    and (every at in from..to { not overtakes(entries, from, at) })
     and is_reset_logon(entries[to])
     and entries[to].sender != entries[from].sender
     and (sent_by(entries[from..to], entries[from].sender) + [entries[to]]).is_prefix_of(series)
@@ -108,6 +152,7 @@ pub fn split(take entries: List<Entry>) -> List<List<Entry>> {
 
   spec all = entries
   var closed = List<List<Entry>>(), current = List<Entry>(), open: Proposal? = none
+  var first_declared = Map<Text, Int>()
   for at, entry in take entries {
     invariant every side: Side {
       sent_by(closed.flat_map(series => series), side) + sent_by(current, side)
@@ -116,11 +161,20 @@ pub fn split(take entries: List<Entry>) -> List<List<Entry>> {
 
     invariant if open is some(proposal) {
       0 <= proposal.at < current.size
-        and current.size - proposal.at <= at
-        and current[proposal.at..] == all[at - (current.size - proposal.at)..at]
+        and 0 <= proposal.position == at - (current.size - proposal.at)
+        and current[proposal.at..] == all[proposal.position..at]
         and is_open(current[proposal.at..])
         and proposal.proposer == current[proposal.at].sender
-        and proposal.lines == sent_by(current[proposal.at..], proposal.proposer).size
+        and proposal.reached == new_count(current[proposal.at..])
+        and every since in proposal.position..at { not overtakes(all, proposal.position, since) }
+    }
+
+    invariant every reference, declared in first_declared {
+      0 <= declared < at and declares(all[declared], reference)
+    }
+
+    invariant every reference: Text {
+      first_declared.has(reference) or every done in 0..at { not declares(all[done], reference) }
     }
 
     invariant if is_in_order(all) {
@@ -134,27 +188,31 @@ pub fn split(take entries: List<Entry>) -> List<List<Entry>> {
     }
 
     spec settled = current[..open?.at else current.size]
-    if open is some(proposal) {
-      match proposal.response(entry) {
+    if entry.reading is :intact(message) and message.kind is :declaration(reference) {
+      _ = first_declared.get_or_insert(reference, at)
+    }
+
+    if edit open is some(proposal) {
+      match proposal.response(entry, first_declared) {
         :agrees => {
-          spec from = at - (current.size - proposal.at)
           early = proposal.take_early(edit current)
           proof stays_agreed(settled, current, all)
           if not current.is_empty() { closed.push(current) }
           current = early + [entry]
-          prove begins_at(current, all, from, at)
+          prove begins_at(current, all, proposal.position, at)
           prove begins_with_agreed_reset(current, all)
           open = none
           continue
         }
         :drops => open = none
-        :waits => if entry.sender == proposal.proposer {
-          open = Proposal { ..proposal, lines: proposal.lines + 1 }
-        }
+        :waits => proposal.count(entry)
       }
     }
 
-    if is_reset(entry) { open = Proposal { proposer: entry.sender, at: current.size } }
+    if is_reset(entry) {
+      open = Proposal { proposer: entry.sender, at: current.size, position: at }
+    }
+
     current.push(entry)
     proof stays_agreed(settled, current[..open?.at else current.size], all)
   }

@@ -29,6 +29,24 @@ test "a proposal lapses when it's refused, or its sender gives it up" {
   expect lines_after_logons("{ours}, {between}, {theirs}") == "1 2 3 4 5"
 }
 
+test "a proposal lapses once the gateway acknowledges what was first declared after it" {
+  ack = each("< 2 ACK REF=A", "< 8 ACK REF=A", "< 2 dup ACK REF=A")
+  expect lines_after_logons("{ours}, > 2 DECLARATION REF=A, {ack}, {theirs}, {ours}")
+    == "1 2 3 4 5 / 6 7"
+}
+
+test "an acknowledgement that may only have crossed a reset leaves it agreed" {
+  a = "DECLARATION REF=A"
+  expect lines_after_logons("> 8 {a}, {ours}, > 2 {a}, < 8 ACK REF=A, {theirs}")
+    == "1 2 3 6 / 4 5 7"
+  expect lines_after_logons("{theirs}, > 8 {a}, < 2 ACK REF=A, {ours}") == "1 2 4 / 3 5 6"
+}
+
+test "a proposer's count goes on from the end of its gap filler" {
+  expect lines_after_logons("{theirs}, < 2 GAPFILL TO=4, < 5 NOTICE, {ours}") == "1 2 / 3 4 5 6"
+  expect lines_after_logons("{theirs}, < 2 GAPFILL TO=4, < 3 NOTICE, {ours}") == "1 2 3 4 5 6"
+}
+
 test "a duplicate or a damaged line agrees to nothing" {
   expect lines_after_logons("{ours}, {each("< 1 dup LOGON RESET=Y", "< ?")}") == "1 2 3 4"
 }
@@ -47,13 +65,19 @@ table Sent    | number: Int | shorthand: Str {
   logout      | 2           | "LOGOUT"
   request     | 2           | "RESEND FROM=1"
   notice      | 3           | "NOTICE"
+  paper       | 2           | ""  // the warehouse's declaration, or the gateway's acknowledgement of it
   damaged     | 0           | ""
 }
 
 data Line { sender: Side, sent: Sent }
 
 fn Line.entry(self) -> Entry {
-  shorthand = if @sent is :damaged { "?" } else { "{@sent.number} {@sent.shorthand}" }
+  shorthand = match @sent {
+    :damaged => "?"
+    :paper => "2 {if @sender is :warehouse { "DECLARATION" } else { "ACK" }} REF=A"
+    else => "{@sent.number} {@sent.shorthand}"
+  }
+
   journal.parse(line_of("{@sender.mark} {shorthand}"))[0]
 }
 
@@ -64,11 +88,15 @@ fn agreement_to(lines: [Line], from: Int) -> Int? {
     sent = lines[at].sent
     if lines[at].sender == lines[from].sender {
       count += 1
-      goes_on = sent is :logout | :request | :notice and sent.number == count
+      goes_on = sent is :logout | :request | :notice | :paper and sent.number == count
       if not goes_on and sent is not :damaged { return none }
     } else if sent is :reset {
       return at
     } else if sent is :logon | :logout {
+      return none
+    } else if lines[at] == Line { sender: :gateway, sent: :paper }
+        and lines[..at].find(Line { sender: :warehouse, sent: :paper }) is some(declared)
+        and declared > from {
       return none
     }
   }
