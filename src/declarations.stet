@@ -1,5 +1,4 @@
 // Which declarations got through. Unlike a number, a declaration outlives its series.
-import ./counter { Verdict }
 import ./faults { Fault }
 import ./journal { Entry }
 import ./meaning
@@ -34,6 +33,14 @@ pub data Listing {
   place: Place,
   shares_reference: Bool = false,
   refiled_as: Number? = none,  // the number of its new filing among the recovery messages
+}
+
+// A declaration that was sent, or an acknowledgement that counts.
+pub data Paper {
+  line: Int,
+  series: Int,
+  message: Message,
+  is_news: Bool,  // It's believed, and isn't a repeat.
 }
 
 // `series` and `number` say where it was last sent, leaving out a faulty copy of a good one.
@@ -107,13 +114,38 @@ pub type Register {
     }
   }
 
-pub fn Register.new() -> Register {
-  claim result.papers == []
+// Agreeing a reset moves earlier lines to another series. So papers are taken in the journal's
+// order, whatever their series, or that could change what an acknowledgement was matched to.
+pub fn Register.new(take papers: List<Paper>) -> Register {
+  proved require every paper in papers {
+    paper.message.kind is :declaration(_) | :acknowledgement(_)
+  }
 
-  Register {}
+  claim result.papers == meaning.in_journal_order(old papers)
+
+  papers.sort_by(paper => paper.line)
+  spec all = papers
+  proof stable_sorts_agree(
+    all,
+    (old papers).sorted_by(paper => paper.line),
+    old papers,
+    (a, b) => a.line < b.line,
+  )
+  var register = Register {}
+  for at, paper in take papers {
+    invariant register.papers == all[..at].map(done => done.message)
+
+    if paper.message.kind is :declaration(_) {
+      register.note_sent(paper.line, paper.series, paper.message, paper.is_news)
+    } else {
+      register.note_received(paper.series, paper.message)
+    }
+  }
+
+  register
 }
 
-pub fn Register.note_sent(edit self, line: Int, series: Int, sent: Message, verdict: Verdict) {
+fn Register.note_sent(edit self, line: Int, series: Int, sent: Message, is_news: Bool) {
   claim @papers == if sent.kind is :declaration(_) { old @papers + [sent] } else { old @papers }
 
   :declaration(reference) = sent.kind else return
@@ -137,7 +169,7 @@ pub fn Register.note_sent(edit self, line: Int, series: Int, sent: Message, verd
     }
   }
 
-  if verdict is :new {
+  if is_news {
     edit declaration = @by_contents[sent.contents]
     if declaration.series != series { declaration.held_under.clear() }
     declaration.series = series
@@ -146,16 +178,11 @@ pub fn Register.note_sent(edit self, line: Int, series: Int, sent: Message, verd
   }
 }
 
-pub fn Register.note_received(edit self, series: Int, received: Message, verdict: Verdict) {
+fn Register.note_received(edit self, series: Int, received: Message) {
   claim @papers
-    == if received.kind is :acknowledgement(_) and verdict is :new {
-      old @papers + [received]
-    } else {
-      old @papers
-    }
+    == if received.kind is :acknowledgement(_) { old @papers + [received] } else { old @papers }
 
   :acknowledgement(reference) = received.kind else return
-  if verdict is not :new { return }
   @papers = proof_only(@papers + [received])
   match @by_reference.get(reference) {
     some(:one(contents)) => @by_contents[contents].is_acknowledged = true

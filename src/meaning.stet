@@ -2,6 +2,7 @@
 // no state and shares no logic with the code that it judges, so don't merge the two.
 //
 // Where a function takes `earlier`, that's the entries before `entry` in its series.
+import ./declarations { Paper }
 import ./faults { Problem }
 import ./journal { Entry, Side }
 import ./message { Message, max_number }
@@ -198,16 +199,32 @@ pub spec fn ends_in_damage(entries: [Entry]) -> Bool {
 
 // Every declaration that the warehouse sent, believed or not, and every acknowledgement from the
 // gateway that's believed and isn't a repeat, in order.
-pub spec fn paperwork(entries: [Entry]) -> [Message] {
+pub spec fn paperwork(entries: [Entry], series: Int) -> [Paper] {
+  claim every paper in result { paper.message.kind is :declaration(_) | :acknowledgement(_) }
+
   entry = entries.last() else return []
   earlier = entries[..entries.size - 1]
-  :intact(message) = entry.reading else return paperwork(earlier)
+  :intact(message) = entry.reading else return paperwork(earlier, series)
   counts = match entry.sender {
     :warehouse => message.kind is :declaration(_)
     :gateway => message.kind is :acknowledgement(_) and is_news(earlier, entry)
   }
 
-  if counts { paperwork(earlier) + [message] } else { paperwork(earlier) }
+  paper = Paper { line: entry.line, series, message, is_news: is_news(earlier, entry) }
+  if counts { paperwork(earlier, series) + [paper] } else { paperwork(earlier, series) }
+}
+
+// That of every series.
+pub spec fn all_paperwork(all: [List<Entry>]) -> [Paper] {
+  claim every paper in result { paper.message.kind is :declaration(_) | :acknowledgement(_) }
+
+  entries = all.last() else return []
+  all_paperwork(all[..all.size - 1]) + paperwork(entries, all.size)
+}
+
+pub spec fn in_journal_order(papers: [Paper]) -> [Message] {
+  opaque
+  papers.sorted_by(paper => paper.line).map(paper => paper.message)
 }
 
 // `paper` is an acknowledgement that can only mean the declaration with these contents, since no

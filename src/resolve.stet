@@ -1,5 +1,5 @@
 // Works out everything that the command reports, from the journal's bytes.
-import ./declarations { Listing, Register }
+import ./declarations { Listing, Paper, Register }
 import ./faults { Fault }
 import ./filings
 import ./journal { Entry }
@@ -47,7 +47,7 @@ pub fn resolve(
     and result.received == meaning.highest(in_force, :gateway)
 
   // Rule 6.
-  spec papers = all.flat_map(entries => meaning.paperwork(entries))
+  spec papers = meaning.in_journal_order(meaning.all_paperwork(all))
   claim rules.lists_every_declaration(result.declarations, papers)
   claim rules.invents_no_acknowledgement(result.declarations, papers)
   claim rules.acknowledges_each_reference_once(result.declarations)
@@ -63,24 +63,30 @@ pub fn resolve(
   claim every line in result.declarations { rules.follows_customs(line, papers, confirmed) }
 
   shared_types = Frozen.of(named_types)
-  var current = Series.new(1, shared_types), register = Register.new()
+  var current = Series.new(1, shared_types), paperwork = List<Paper>()
   var listings = List<Listing>(), faults = List<Fault>()
   for index, entries in take resets.split(journal.parse(text)) {
     invariant index == 0 or (current.ordinal == index and current.reflects(all[index - 1]))
     invariant identical(current.sent.named_types, shared_types)
     invariant every done in all[..index] { reports_refusals(faults, done) }
-    invariant register.papers == all[..index].flat_map(done => meaning.paperwork(done))
+    invariant paperwork == meaning.all_paperwork(all[..index])
     invariant every line in listings { line.reference is none and line.standing.status is :missing }
     invariant every line in listings { line.refiled_as is none }
     invariant every at, done in all[..index] { rules.lists_what_was_lost(listings, done, at + 1) }
 
-    current = follow_series(index + 1, entries, shared_types, edit register)
+    current = follow_series(index + 1, entries, shared_types, edit paperwork)
     listings.append(declarations.unrecorded(current))
     faults.extend(current.faults)
   }
 
+  register = Register.new(paperwork)
+  prove register.papers == papers
   listings.append(register.list(current, confirmed))
+  prove rules.lists_every_declaration(listings, papers)
+  prove every line in listings { rules.follows_customs(line, papers, confirmed) }
   listings.sort_by(listing => Int(listing.standing.status))
+  prove rules.lists_every_declaration(listings, papers)
+  prove every line in listings { rules.follows_customs(line, papers, confirmed) }
   prove every at, entries in all { rules.lists_what_was_lost(listings, entries, at + 1) }
   faults.extend(register.faults)
   faults.sort_by(fault => fault.line)
@@ -106,24 +112,29 @@ fn follow_series(
   ordinal: Int,
   take entries: List<Entry>,
   named_types: Frozen<Set<Text>>,
-  edit register: Register,
+  edit paperwork: List<Paper>,
 ) -> Series {
   claim result.ordinal == ordinal and result.reflects(old entries)
   claim identical(result.sent.named_types, named_types)
-  claim register.papers == (old register).papers + meaning.paperwork(old entries)
+  claim paperwork == old paperwork + meaning.paperwork(old entries, ordinal)
 
   var series = Series.new(ordinal, named_types)
   for at, entry in take entries {
     // The series always has what the entries so far mean, which is what the rules rest on.
     invariant series.reflects((old entries)[..at])
     invariant identical(series.sent.named_types, named_types)
-    invariant register.papers == (old register).papers + meaning.paperwork((old entries)[..at])
+    invariant paperwork == old paperwork + meaning.paperwork((old entries)[..at], ordinal)
 
     verdict = series.follow(entry, proof_only((old entries)[..at]))
-    :intact(message) = entry.reading else continue
-    match entry.sender {
-      :warehouse => register.note_sent(entry.line, ordinal, message, verdict)
-      :gateway => register.note_received(ordinal, message, verdict)
+    :intact(message) = take entry.reading else continue
+    is_news = verdict is :new
+    counts = match entry.sender {
+      :warehouse => message.kind is :declaration(_)
+      :gateway => message.kind is :acknowledgement(_) and is_news
+    }
+
+    if counts {
+      paperwork.push(Paper { line: entry.line, series: ordinal, message, is_news })
     }
   }
 
