@@ -1037,3 +1037,37 @@ test "a declaration stays acknowledged after an unanswered proposal and a reset"
     }
   })
 }
+
+const three_missing = "{logons}, > 2 DECLARATION REF=GB-1, > 3 DECLARATION REF=GB-2, "
+  + "> 4 DECLARATION REF=GB-3, {reset}"
+
+test "a second list from customs doesn't replace the first" with scenarios {
+  with_journal(journal_of(three_missing), () => {
+    write_file("monday", "GB-1")
+    write_file("tuesday", "\u{feff}GB-2\r\n")
+    command = "journal --confirmed monday --confirmed tuesday --confirmed tuesday "
+      + "--refile GB-1 --refile GB-3"
+    expect run_command(command) == CommandResult {
+      exit_code: 1,
+      stdout: """
+        Counters in series 2:
+          warehouse has reached 1
+          gateway has reached 1
+
+        Declarations:
+          missing       GB-3          series 1, number 4: it's being filed again as number 2
+          confirmed     GB-1          series 1, number 2: customs has it, but the gateway never acknowledged it
+          confirmed     GB-2          series 1, number 3: customs has it, but the gateway never acknowledged it
+
+        Recovery messages:
+          > LEN=32|SEQ=2|TYPE=DECLARATION|REF=GB-3|SUM=0052c34d|
+
+        Left undone:
+          can't file GB-1 again: it's confirmed
+
+        Faults: none
+
+        """,
+    }
+  })
+}
