@@ -533,10 +533,12 @@ test "nothing is written if customs' list can't be read, or is one of the other 
     ("./out", "--out is the --confirmed list"),
   )
 
+  (before, after) = (each("", "--confirmed good"), each("", "--confirmed good"))
   with_journal(example, () => {
     write_file("wide", [0xff, 0xfe, 'A', 0])
     write_file("out", "GB-1002\n")
-    result = run_command("journal --confirmed {list} --out out")
+    write_file("good", "GB-1003\n")
+    result = run_command("journal {before} --confirmed {list} {after} --out out")
     expect result.exit_code == 2 and result.stdout == "" and result.stderr.contains(reason)
     expect read_file("out") == "GB-1002\n" and read_file("journal") == example
   })
@@ -1069,5 +1071,26 @@ test "a second list from customs doesn't replace the first" with scenarios {
 
         """,
     }
+  })
+}
+
+type Weekday = monday | tuesday | wednesday
+type Weekdays = List<Weekday> where it.size <= 6
+type Serial = Int where 1 <= it <= 3
+
+test "any lists, in any order, count as one list of all their references" (
+  listed: List<(Weekday, Serial)>,
+  given: Weekdays,
+) with scenarios {
+  lists = Weekday.all.map(
+    day => listed.filter(line => line.0 == day).map(line => "GB-{line.1}").join("\n")
+  )
+
+  with_journal(journal_of(three_missing), () => {
+    for day in Weekday.all { write_file(day.name, "\u{feff}{lists[Int(day)]}") }
+    write_file("joined", given.map(day => lists[Int(day)]).join("\n"))
+    command = "journal --refile GB-1 --refile GB-2 --refile GB-3"
+    expect run_command(command + given.map(day => " --confirmed {day}").join(""))
+      == run_command("{command} --confirmed joined")
   })
 }
