@@ -1,4 +1,4 @@
-// resend-resolver JOURNAL [--confirmed FILE] [--refile REF]... [--housekeeping TYPE]...
+// resend-resolver JOURNAL [--confirmed FILE]... [--refile REF]... [--housekeeping TYPE]...
 //   [--out FILE]
 //
 // This is the only module that uses files or the terminal.
@@ -13,11 +13,11 @@ import ./resolve
 
 // Works out what brings a warehouse and its customs gateway back into step.
 data Options {
-  journal: cli.File,         // the messages that the warehouse sent and received
-  confirmed: cli.File?,      // customs' list of the references that it has, one on each line
-  refile: List<Text>,        // file the missing declaration with this reference again
-  housekeeping: List<Text>,  // count this type as housekeeping, unless it's DECLARATION
-  out: cli.File?,            // save the recovery messages here, as lines for the journal
+  journal: cli.File,          // the messages that the warehouse sent and received
+  confirmed: List<cli.File>,  // a list of references that customs has, one on each line
+  refile: List<Text>,         // file the missing declaration with this reference again
+  housekeeping: List<Text>,   // count this type as housekeeping, unless it's DECLARATION
+  out: cli.File?,             // save the recovery messages here, as lines for the journal
 }
 
 Options is cli.Cli {
@@ -71,7 +71,13 @@ fn main() -> u8 {
     }
 
     if is_journal { return refuse("--out is the journal") }
-    if options.confirmed is some(list) {
+    for at, list in options.confirmed {
+      invariant every done in options.confirmed[..at] {
+        any io.is_same_file(checked, source) returned is_same {
+          not is_same and out.path() == checked and done.path() == source
+        }
+      }
+
       is_list = io.is_same_file(out.path(), list.path()) catch e { return stop(:cannot_start, e) }
       if is_list { return refuse("--out is the --confirmed list") }
     }
@@ -80,18 +86,25 @@ fn main() -> u8 {
     if is_occupied { return refuse("--out holds a journal or a new filing") }
   }
 
-  var confirmed = Set<Text>()
-  if options.confirmed is some(list) {
+  var confirmed = Set<Text>(), lists_read = Set<(Int, Int)>()
+  for list in options.confirmed {
     is_journal = io.is_same_file(list.path(), options.journal.path()) catch e {
       return stop(:cannot_start, e)
     }
 
     if is_journal { return refuse("--confirmed is the journal") }
 
+    // Opening a named pipe for a second time would wait forever.
+    found = io.stat(list.path()) catch e { return stop(:cannot_start, e) }
+    if found is some(stat) and not lists_read.add((stat.device, stat.inode)) { continue }
+
     listed = io.reader(list.path()).read_all() catch e { return stop(:cannot_start, e) }
-    confirmed = customs.references_in(listed) catch _ {
+    references = customs.references_in(listed) catch _ {
       return refuse("--confirmed is in UTF-16, so save it as UTF-8")
     }
+
+    // The first list may be large, so it isn't copied.
+    if confirmed.is_empty() { confirmed = references } else { confirmed.add_all(references) }
   }
 
   text = io.reader(options.journal.path()).read_all() catch e { return stop(:cannot_start, e) }

@@ -60,6 +60,15 @@ END
 cat customs | expect_exit 1 "$PROGRAM" skipped --confirmed /dev/stdin
 expect_text out 'confirmed     GB-1 '
 
+echo GB-2 > more-customs
+expect_exit 1 "$PROGRAM" skipped --confirmed customs --confirmed more-customs
+expect_text out 'confirmed     GB-1 '
+
+mkfifo pipe
+timeout 60 sh -c 'cat customs > pipe' &
+expect_exit 1 timeout 60 "$PROGRAM" skipped --confirmed pipe --confirmed pipe
+expect_text out 'confirmed     GB-1 '
+
 # Both can't be read from one pipe.
 cat skipped | expect_exit 2 "$PROGRAM" /dev/stdin --confirmed /dev/stdin
 
