@@ -15,3 +15,6 @@ pub fn line_of(shorthand: Str) -> Text {
 pub fn journal_of(shorthand: Str) -> Text {
   shorthand.split(',').filter(line => not line.is_blank()).map(line => line_of(line)).join("")
 }
+
+// The line, with the wrong checksum.
+pub fn damaged(shorthand: Str) -> Text { "{line_of(shorthand).cut_text("SUM=").0}SUM=00000000|\n" }

@@ -1,7 +1,7 @@
 // These tests run the real main on a simulated machine.
 import server/scenarios { CommandResult, check_all_or_nothing, read_file, run_command, write_file }
 import ./frame
-import ./helpers { journal_of }
+import ./helpers { damaged, journal_of }
 
 fn with_journal(text: Text, scene: fn()) {
   scenarios.run(main, autostart: false, files: [("journal", text)], scene)
@@ -1092,5 +1092,41 @@ test "any lists, in any order, count as one list of all their references" (
     command = "journal --refile GB-1 --refile GB-2 --refile GB-3"
     expect run_command(command + given.map(day => " --confirmed {day}").join(""))
       == run_command("{command} --confirmed joined")
+  })
+}
+
+test "a damaged heartbeat doesn't settle a reset" with scenarios {
+  text = journal_of("{logons}, > 2 DECLARATION REF=GB-1, > 3 HEARTBEAT, > 1 LOGON RESET=Y")
+    + damaged("< 1 LOGON RESET=Y")
+    + journal_of("> 2 DECLARATION REF=GB-2")
+    + damaged("> 3 HEARTBEAT")
+    + journal_of("> 4 HEARTBEAT, < 2 RESEND FROM=2 TO=2")
+
+  with_journal(text, () => {
+    expect run_command("journal") == CommandResult {
+      exit_code: 1,
+      stdout: """
+        Counters in series 1:
+          warehouse has reached 4
+          gateway has reached 2
+
+        Declarations:
+          missing       ?             series 1, number 4: a damaged line may have been a declaration with this number
+          missing       GB-2          series 1, number 2: it was sent under an old number
+          outstanding   GB-1          series 1, number 2: the gateway has asked for it again
+
+        Recovery messages: none
+
+        Left undone:
+          nothing is safe to send until the proposed reset is agreed or given up
+
+        Faults:
+          line 5: old number 1 proposes a reset that wasn't agreed
+          line 6: damaged message: SUM is 00000000, but the checksum is 232623f0
+          line 7: old number 2 has no duplicate mark, and no reset was agreed
+          line 8: damaged message: SUM is 00000000, but the checksum is 18f6b6eb
+
+        """,
+    }
   })
 }

@@ -238,6 +238,19 @@ test "a new count that catches up with the old one isn't a return to it" {
   expect_recovery("{monday}, {tuesday}, < 3 RESEND FROM=2", "", [:reset_unsettled])
 }
 
+test "number 2 isn't a return to an old count of 1" {
+  expect_recovery("{day}, < 1 LOGON RESET=Y, < 2 RESEND FROM=3", "", [:reset_unsettled])
+}
+
+test "a new count may have begun on a torn line, before the gateway's logon shows it" {
+  expect_recovery(
+    "> 1 LOGON, < 1 LOGON, > 2 DECLARATION REF=MON, > ?, {each("> ?", "> 2 HEARTBEAT")}, "
+      + "< 1 LOGON RESET=Y, > 3 HEARTBEAT, < 3 RESEND FROM=2",
+    "",
+    [:reset_unsettled],
+  )
+}
+
 test "nothing is resent across a reset whose two logons are on one line" {
   monday = journal_of("> 1 LOGON, < 1 LOGON, > 2 DECLARATION REF=MON")
   logons = journal_of("> 1 LOGON RESET=Y").trim() + journal_of("< 1 LOGON RESET=Y")
