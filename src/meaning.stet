@@ -161,8 +161,25 @@ pub spec fn is_resetting(entries: [Entry], side: Side) -> Bool {
   is_resetting(earlier, side)
 }
 
-// After such a reset, the side counted up to its highest number again. From then on, a fresh
-// number could belong to either count. Number 1 is only a logon in both.
+// How far the side may have counted afresh since its last fresh number. Each damaged line may have
+// had one number, and the first may have been the reset's logon.
+pub spec fn new_count(entries: [Entry], side: Side) -> Int {
+  claim 0 <= result <= max_number
+
+  entry = entries.last() else return 0
+  earlier = entries[..entries.size - 1]
+  before = new_count(earlier, side)
+  if entry.sender != side { return before }
+  :intact(message) = entry.reading else return min(before + 1, max_number)
+  if message.is_duplicate { return before }
+  if message.kind is :reset and not is_resetting(earlier, side) { return 1 }
+  if not is_old(earlier, entry) or (before == 0 and not is_resetting(earlier, side)) { return 0 }
+  max(before, if message.kind is :gap_filler(last) { last } else { message.number })
+}
+
+// After such a reset, the side counted up to its highest number again, or sent a fresh number that
+// its new count could have reached. From then on, a fresh number could belong to either count.
+// Number 1 is only a logon in both.
 pub spec fn has_caught_up(entries: [Entry], side: Side) -> Bool {
   entry = entries.last() else return false
   earlier = entries[..entries.size - 1]
@@ -170,7 +187,8 @@ pub spec fn has_caught_up(entries: [Entry], side: Side) -> Bool {
     or (entry.sender == side
       and entry.reading is :intact(message)
       and not message.is_duplicate
-      and 1 < message.number == highest(earlier, side)
+      and (1 < message.number == highest(earlier, side)
+        or highest(earlier, side) < message.number <= new_count(earlier, side) + 1)
       and is_resetting(earlier, side))
 }
 

@@ -117,3 +117,22 @@ test "an acknowledgement lasts, whatever three lines come between a reset's logo
     }
   }
 }
+
+fn without_resets(steps: [Step]) -> List<Step> { steps.filter(step => step is not :resets(_)) }
+
+fn expect_held(link: Link) {
+  recovery = link.resolved().recovery
+  expect recovery.messages == [] and recovery.undone == [:reset_unsettled]
+}
+
+test "nothing is written while a proposer counts on unanswered, whichever lines are torn" (
+  before: Steps,
+  proposer: Side,
+  after: List<Step>,
+) {
+  var link = link_after([Step.beats(proposer)] + without_resets(before))
+  for step in [Step.resets(proposer)] + after {
+    if step != :resets(opposite(proposer)) { link.play(step) }
+    expect_held(link)
+  }
+}
