@@ -142,7 +142,8 @@ pub spec fn is_resetting(entries: [Entry], side: Side) -> Bool {
   entry = entries.last() else return false
   earlier = entries[..entries.size - 1]
   if entry.sender == side and entry.reading is :intact(message) and not message.is_duplicate {
-    if not is_old(earlier, entry) and not has_caught_up(earlier, side) { return false }
+    could_be_new = has_caught_up(earlier, side) or message.number <= new_count(earlier, side) + 1
+    if not is_old(earlier, entry) and not could_be_new { return false }
     if is_old(earlier, entry) and message.kind is :reset { return true }
   }
 
@@ -172,8 +173,12 @@ pub spec fn new_count(entries: [Entry], side: Side) -> Int {
   if entry.sender != side { return before }
   :intact(message) = entry.reading else return min(before + 1, max_number)
   if message.is_duplicate { return before }
-  if message.kind is :reset and not is_resetting(earlier, side) { return 1 }
-  if not is_old(earlier, entry) or (before == 0 and not is_resetting(earlier, side)) { return 0 }
+  if not is_old(earlier, entry) { return 0 }
+  if not is_resetting(earlier, side) {
+    if message.kind is :reset { return 1 }
+    if before == 0 { return 0 }
+  }
+
   max(before, if message.kind is :gap_filler(last) { last } else { message.number })
 }
 

@@ -240,6 +240,9 @@ test "a new count that catches up with the old one isn't a return to it" {
 
 test "number 2 isn't a return to an old count of 1" {
   expect_recovery("{day}, < 1 LOGON RESET=Y, < 2 RESEND FROM=3", "", [:reset_unsettled])
+  expect_recovery("> 1 LOGON, > 1 LOGON RESET=Y, < 1 LOGON, > 2 NOTICE, < 2 RESEND FROM=2", "", [
+    :reset_unsettled,
+  ])
 }
 
 test "a new count may have begun on a torn line, before the gateway's logon shows it" {
@@ -265,9 +268,18 @@ test "a side that goes back before it has caught up is answered" {
     "> 6 dup GAPFILL TO=6",
   )
   expect_recovery(
-    "> 1 LOGON, > 1 LOGON RESET=Y, < 1 LOGON, > 2 NOTICE, < 2 RESEND FROM=2",
-    "> 2 dup NOTICE",
+    "> 1 LOGON, > 1 LOGON RESET=Y, < 1 LOGON, > 3 NOTICE, < 2 RESEND FROM=3",
+    "> 3 dup NOTICE",
   )
+}
+
+test "each of a proposer's damaged lines is allowed one number, and no more" {
+  proposed = "{day}, < 2 RESEND FROM=6, > 1 LOGON RESET=Y, > 4 HEARTBEAT, < ?, > ?"
+  expect_recovery("{proposed}, > 7 HEARTBEAT", "> 6 dup GAPFILL TO=6")
+
+  reached = "{proposed}, > ?, > 7 HEARTBEAT"
+  expect_recovery("{reached}{each("", ", > 20 LOGON")}", "", [:reset_unsettled])
+  expect_recovery("{reached}, > 1 LOGON RESET=Y, < 1 LOGON RESET=Y", "")
 }
 
 type DayLength = Int where 1 <= it <= 6

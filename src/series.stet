@@ -3,7 +3,7 @@ import ./counter { Counter, Highest, Verdict }
 import ./faults { Fault, Problem }
 import ./journal { Entry, Side }
 import ./meaning
-import ./message { Message, Number }
+import ./message { Message, Number, max_number }
 import ./numbers { NumberSet, Span }
 
 pub type Series {
@@ -21,9 +21,12 @@ pub type Series {
   // The sides that may have begun a reset that wasn't agreed, and haven't gone back to their old
   // count.
   pub readonly resetting: Set<Side> = Set(),
-  // Those of them that have counted up to their highest number again, and so can't be seen to go
+  // Those of them whose new count may have caught up with the old, so that they can't be seen to go
   // back.
   caught_up: Set<Side> = Set(),
+  // How far each side may have counted afresh since its last fresh number. Any damaged line starts
+  // this count, since it may turn out to have been a reset's logon.
+  new_counts: [Highest; 2] = [0, 0],
   // The sides that have sent an old number with no duplicate mark, other than to propose a reset.
   used_old_number: Set<Side> = Set(),
   // Whether the warehouse may have used a higher number than the journal shows.
@@ -49,6 +52,7 @@ pub spec fn Series.reflects(self, entries: [Entry]) -> Bool {
     and (every number: Number { @wanted.holds(number) == meaning.is_wanted(entries, number) })
     and (every side: Side { @resetting.has(side) == meaning.is_resetting(entries, side) })
     and (every side: Side { @caught_up.has(side) == meaning.has_caught_up(entries, side) })
+    and (every side: Side { @new_counts[Int(side)] == meaning.new_count(entries, side) })
     and (every side: Side {
       @used_old_number.has(side) == meaning.has_used_old_number(entries, side)
     })
@@ -73,13 +77,21 @@ pub fn Series.follow(edit self, entry: Entry, earlier: ProofOnly<List<Entry>>) -
   claim identical(@sent.named_types, (old @sent).named_types)
   claim @reflects(earlier + [entry]) and result.is_right(earlier, entry)
 
-  match entry.reading {
+  verdict = match entry.reading {
     :intact(message) => @follow_message(entry.line, entry.sender, message, earlier)
     :damaged(damage) => @follow_damage(entry, :damaged(damage))
     :unmarked => @follow_damage(entry, :unmarked)
     :joined_to_comment => @follow_damage(entry, :joined_to_comment)
     :reversed(_) => @follow_damage(entry, :reversed)
   }
+
+  spec entries = earlier + [entry]
+  prove @sent.reflects(entries, :warehouse) and @received.reflects(entries, :gateway)
+  prove verdict.is_right(earlier, entry)
+  prove every side: Side { @new_counts[Int(side)] == meaning.new_count(entries, side) }
+  prove every side: Side { @caught_up.has(side) == meaning.has_caught_up(entries, side) }
+  prove every side: Side { @resetting.has(side) == meaning.is_resetting(entries, side) }
+  verdict
 }
 
 fn Series.report(edit self, line: Int, take problem: Problem) {
@@ -90,6 +102,8 @@ fn Series.report(edit self, line: Int, take problem: Problem) {
 fn Series.forget_requests(edit self) { @requested = NumberSet.new() }
 
 fn Series.follow_damage(edit self, entry: Entry, problem: Problem) -> Verdict {
+  edit new_count = @new_counts[Int(entry.sender)]
+  new_count = min(new_count + 1, max_number)
   match entry.sender {
     :warehouse => {
       @sent.count_damage()
@@ -162,8 +176,11 @@ fn Series.follow_message(
 fn Series.follow_old_number(edit self, sender: Side, message: Message) {
   highest = if sender is :warehouse { @sent.highest } else { @received.highest }
   if @resetting.has(sender) and 1 < message.number == highest { @caught_up.add(sender) }
+
+  edit new_count = @new_counts[Int(sender)]
+  if new_count > 0 or @resetting.has(sender) { new_count = max(new_count, message.last_number()) }
   if message.kind is :reset {
-    @resetting.add(sender)
+    if @resetting.add(sender) { new_count = 1 }
 
     // The gateway may be agreeing to a proposal whose line is damaged.
     if @sent.reach > @sent.highest { @resetting.add(:warehouse) }
@@ -174,6 +191,8 @@ fn Series.follow_old_number(edit self, sender: Side, message: Message) {
 
 // Unlike a duplicate, a message with a fresh number shows how things stand now.
 fn Series.follow_link(edit self, sender: Side, message: Message) {
+  could_be_new = message.number <= replace(edit @new_counts[Int(sender)], 0) + 1
+  if @resetting.has(sender) and could_be_new { @caught_up.add(sender) }
   if not @caught_up.has(sender) { _ = @resetting.swap_remove(sender) }
   if sender is :warehouse { @is_count_in_doubt = false }
   if message.kind is :logon | :reset | :logout {
