@@ -1130,3 +1130,51 @@ test "a damaged heartbeat doesn't settle a reset" with scenarios {
     }
   })
 }
+
+test "nothing is resent after the gateway proposes a reset in its first line" with scenarios {
+  text = journal_of("> 1 LOGON, > 2 DECLARATION REF=GB-1, < 1 LOGON RESET=Y, < 2 RESEND FROM=2")
+  with_journal(text, () => {
+    expect run_command("journal") == CommandResult {
+      exit_code: 1,
+      stdout: """
+        Counters in series 1:
+          warehouse has reached 2
+          gateway has reached 2
+
+        Declarations:
+          outstanding   GB-1          series 1, number 2: the gateway has asked for it again
+
+        Recovery messages: none
+
+        Left undone:
+          nothing is safe to send until the proposed reset is agreed or given up
+
+        Faults: none
+
+        """,
+    }
+  })
+}
+
+test "nothing is requested after the warehouse proposes a reset in its first line" with scenarios {
+  with_journal(journal_of("< 500 HEARTBEAT, > 1 LOGON RESET=Y"), () => {
+    expect run_command("journal") == CommandResult {
+      exit_code: 1,
+      stdout: """
+        Counters in series 1:
+          warehouse has reached 1
+          gateway has reached 500, without 1-499
+
+        Declarations: none
+
+        Recovery messages: none
+
+        Left undone:
+          nothing is safe to send until the proposed reset is agreed or given up
+
+        Faults: none
+
+        """,
+    }
+  })
+}
