@@ -137,14 +137,24 @@ pub spec fn is_wanted(entries: [Entry], number: Int) -> Bool {
   is_wanted(earlier, number)
 }
 
+pub spec fn is_reset_logon(entry: Entry) -> Bool {
+  entry.reading is :intact(message) and message.kind is :reset and not message.is_duplicate
+}
+
+// It's a reset's logon, other than a side's first in a series that opens with one.
+spec fn proposes_reset(earlier: [Entry], entry: Entry) -> Bool {
+  is_reset_logon(entry)
+    and (is_old(earlier, entry) or not is_reset_logon(earlier.first() else entry))
+}
+
 // The side may have begun a reset that wasn't agreed, and hasn't gone back to its old count since.
 pub spec fn is_resetting(entries: [Entry], side: Side) -> Bool {
   entry = entries.last() else return false
   earlier = entries[..entries.size - 1]
   if entry.sender == side and entry.reading is :intact(message) and not message.is_duplicate {
+    if proposes_reset(earlier, entry) { return true }
     could_be_new = has_caught_up(earlier, side) or message.number <= new_count(earlier, side) + 1
     if not is_old(earlier, entry) and not could_be_new { return false }
-    if is_old(earlier, entry) and message.kind is :reset { return true }
   }
 
   // The warehouse's half of a reset may be on a damaged line, before the gateway's or after it.
@@ -152,8 +162,7 @@ pub spec fn is_resetting(entries: [Entry], side: Side) -> Bool {
     may_have_agreed = match entry.sender {
       :warehouse => entry.reading is not :intact(_)
         and (entry.may_hide_reset or is_resetting(earlier, :gateway))
-      :gateway =>
-        refusal(earlier, entry) == :unagreed_reset and reach(earlier, side) > highest(earlier, side)
+      :gateway => proposes_reset(earlier, entry) and reach(earlier, side) > highest(earlier, side)
     }
 
     if may_have_agreed { return true }
@@ -173,12 +182,12 @@ pub spec fn new_count(entries: [Entry], side: Side) -> Int {
   if entry.sender != side { return before }
   :intact(message) = entry.reading else return min(before + 1, max_number)
   if message.is_duplicate { return before }
-  if not is_old(earlier, entry) { return 0 }
-  if not is_resetting(earlier, side) {
-    if message.kind is :reset { return 1 }
-    if before == 0 { return 0 }
+  was_resetting = is_resetting(earlier, side)
+  if proposes_reset(earlier, entry) {
+    return if was_resetting { max(before, 1) } else { 1 }
   }
 
+  if not is_old(earlier, entry) or (before == 0 and not was_resetting) { return 0 }
   max(before, if message.kind is :gap_filler(last) { last } else { message.number })
 }
 
@@ -192,6 +201,7 @@ pub spec fn has_caught_up(entries: [Entry], side: Side) -> Bool {
     or (entry.sender == side
       and entry.reading is :intact(message)
       and not message.is_duplicate
+      and not proposes_reset(earlier, entry)
       and (1 < message.number == highest(earlier, side)
         or highest(earlier, side) < message.number <= new_count(earlier, side) + 1)
       and is_resetting(earlier, side))

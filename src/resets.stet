@@ -2,6 +2,7 @@
 // Each side's new count begins at its own logon, so messages that cross on the link are in
 // different series.
 import ./journal { Entry, Side, is_in_order }
+import ./meaning { is_reset_logon }
 import ./message { Number, max_number }
 
 part proofs/resets
@@ -50,10 +51,6 @@ fn is_reset(entry: Entry) -> Bool {
 
 spec fn sent_by(entries: [Entry], side: Side) -> [Entry] {
   entries.filter(entry => entry.sender == side)
-}
-
-spec fn is_reset_logon(entry: Entry) -> Bool {
-  entry.reading is :intact(message) and message.kind == :reset and not message.is_duplicate
 }
 
 // How far the sender of the proposal that begins `exchange` has counted since.

@@ -128,9 +128,10 @@ fn expect_held(link: Link) {
 test "nothing is written while a proposer counts on unanswered, whichever lines are torn" (
   before: Steps,
   proposer: Side,
+  opener: Side,
   after: List<Step>,
 ) {
-  var link = link_after([Step.beats(proposer)] + without_resets(before))
+  var link = link_after([Step.beats(opener)] + without_resets(before))
   for step in [Step.resets(proposer)] + after {
     if step != :resets(opposite(proposer)) { link.play(step) }
     expect_held(link)
