@@ -282,6 +282,18 @@ test "each of a proposer's damaged lines is allowed one number, and no more" {
   expect_recovery("{reached}, > 1 LOGON RESET=Y, < 1 LOGON RESET=Y", "")
 }
 
+test "a proposal in a side's first line can be given up or agreed, like any other" {
+  proposed = "> 1 LOGON, > 2 NOTICE, {each("", "< ?, ")}< 1 LOGON RESET=Y"
+  expect_recovery(proposed, "", [:reset_unsettled])
+  expect_recovery("{proposed}, < 9 RESEND FROM=2", "> 2 dup NOTICE, > 3 RESEND FROM=2 TO=8")
+  expect_recovery("{proposed}, > 1 LOGON RESET=Y", "")
+}
+
+test "a journal that opens with a reset's logon isn't held up by it" {
+  opening = each("> 1 LOGON RESET=Y, < 1 LOGON", "< 1 LOGON RESET=Y, > 1 LOGON")
+  expect_recovery("{opening}, > 2 NOTICE, < 2 RESEND FROM=2", "> 2 dup NOTICE")
+}
+
 type DayLength = Int where 1 <= it <= 6
 type Traffic = declaration | request | lost_request
 type NextDay = List<Traffic> where it.size <= 24

@@ -45,7 +45,7 @@ fn Proposal.count(edit self, entry: Entry) {
 }
 
 // A duplicate is only a copy of an earlier logon.
-fn is_reset(entry: Entry) -> Bool {
+pub fn is_reset(entry: Entry) -> Bool {
   entry.reading is :intact(message) and message.kind is :reset and not message.is_duplicate
 }
 

@@ -5,6 +5,7 @@ import ./journal { Entry, Side }
 import ./meaning
 import ./message { Message, Number, max_number }
 import ./numbers { NumberSet, Span }
+import ./resets
 
 pub type Series {
   pub readonly ordinal: Int,  // The first series is 1.
@@ -18,6 +19,8 @@ pub type Series {
   pub readonly requested: NumberSet = NumberSet.new(),
   // The numbers that the warehouse's own requests were sent under.
   own_requests: NumberSet = NumberSet.new(),
+  // Whether its first entry is a reset's logon, once it has one.
+  opens_with_reset: Bool? = none,
   // The sides that may have begun a reset that wasn't agreed, and haven't gone back to their old
   // count.
   pub readonly resetting: Set<Side> = Set(),
@@ -50,6 +53,7 @@ pub spec fn Series.reflects(self, entries: [Entry]) -> Bool {
   @sent.reflects(entries, :warehouse)
     and @received.reflects(entries, :gateway)
     and (every number: Number { @wanted.holds(number) == meaning.is_wanted(entries, number) })
+    and @opens_with_reset == entries.first().map(first => meaning.is_reset_logon(first))
     and (every side: Side { @resetting.has(side) == meaning.is_resetting(entries, side) })
     and (every side: Side { @caught_up.has(side) == meaning.has_caught_up(entries, side) })
     and (every side: Side { @new_counts[Int(side)] == meaning.new_count(entries, side) })
@@ -77,6 +81,10 @@ pub fn Series.follow(edit self, entry: Entry, earlier: ProofOnly<List<Entry>>) -
   claim identical(@sent.named_types, (old @sent).named_types)
   claim @reflects(earlier + [entry]) and result.is_right(earlier, entry)
 
+  if @opens_with_reset is none { @opens_with_reset = resets.is_reset(entry) }
+  prove @opens_with_reset == meaning.is_reset_logon(earlier.first() else entry)
+  prove @new_counts[0] == meaning.new_count(earlier, :warehouse)
+  prove @new_counts[1] == meaning.new_count(earlier, :gateway)
   verdict = match entry.reading {
     :intact(message) => @follow_message(entry.line, entry.sender, message, earlier)
     :damaged(damage) => @follow_damage(entry, :damaged(damage))
@@ -88,6 +96,8 @@ pub fn Series.follow(edit self, entry: Entry, earlier: ProofOnly<List<Entry>>) -
   spec entries = earlier + [entry]
   prove @sent.reflects(entries, :warehouse) and @received.reflects(entries, :gateway)
   prove verdict.is_right(earlier, entry)
+  prove @new_counts[0] == meaning.new_count(entries, :warehouse) by { cases entry.sender }
+  prove @new_counts[1] == meaning.new_count(entries, :gateway) by { cases entry.sender }
   prove every side: Side { @new_counts[Int(side)] == meaning.new_count(entries, side) }
   prove every side: Side { @caught_up.has(side) == meaning.has_caught_up(entries, side) }
   prove every side: Side { @resetting.has(side) == meaning.is_resetting(entries, side) }
@@ -173,27 +183,41 @@ fn Series.follow_message(
   verdict
 }
 
+fn Series.follow_proposal(edit self, sender: Side) {
+  edit new_count = @new_counts[Int(sender)]
+  new_count = if @resetting.has(sender) { max(new_count, 1) } else { 1 }
+  @resetting.add(sender)
+
+  // The gateway may be agreeing to a proposal whose line is damaged.
+  if @sent.reach > @sent.highest { @resetting.add(:warehouse) }
+}
+
 fn Series.follow_old_number(edit self, sender: Side, message: Message) {
+  if message.kind is :reset { return @follow_proposal(sender) }
+
+  @used_old_number.add(sender)
   highest = if sender is :warehouse { @sent.highest } else { @received.highest }
   if @resetting.has(sender) and 1 < message.number == highest { @caught_up.add(sender) }
 
   edit new_count = @new_counts[Int(sender)]
   if new_count > 0 or @resetting.has(sender) { new_count = max(new_count, message.last_number()) }
-  if message.kind is :reset {
-    if @resetting.add(sender) { new_count = 1 }
+}
 
-    // The gateway may be agreeing to a proposal whose line is damaged.
-    if @sent.reach > @sent.highest { @resetting.add(:warehouse) }
-  } else {
-    @used_old_number.add(sender)
-  }
+// It's a return to the old count, unless the new one could have reached it.
+fn Series.follow_fresh_number(edit self, sender: Side, number: Number) {
+  if @resetting.has(sender) and number <= @new_counts[Int(sender)] + 1 { @caught_up.add(sender) }
+  if not @caught_up.has(sender) { _ = @resetting.swap_remove(sender) }
+  @new_counts[Int(sender)] = 0
 }
 
 // Unlike a duplicate, a message with a fresh number shows how things stand now.
 fn Series.follow_link(edit self, sender: Side, message: Message) {
-  could_be_new = message.number <= replace(edit @new_counts[Int(sender)], 0) + 1
-  if @resetting.has(sender) and could_be_new { @caught_up.add(sender) }
-  if not @caught_up.has(sender) { _ = @resetting.swap_remove(sender) }
+  if message.kind is :reset and @opens_with_reset == false {
+    @follow_proposal(sender)
+  } else {
+    @follow_fresh_number(sender, message.number)
+  }
+
   if sender is :warehouse { @is_count_in_doubt = false }
   if message.kind is :logon | :reset | :logout {
     @is_logged_out = message.kind is :logout
