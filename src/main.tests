@@ -1178,3 +1178,12 @@ test "nothing is requested after the warehouse proposes a reset in its first lin
     }
   })
 }
+
+test "customs' list isn't replaced, even if it isn't given as one" with scenarios {
+  with_journal(journal_of("{logons}, > 2 DECLARATION REF=GB-1, < 2 RESEND FROM=2"), () => {
+    write_file("customs", "GB-1\nGB-2\n")
+    result = run_command("journal --out customs")
+    expect result.exit_code == 2 and result.stdout == "" and result.stderr.contains("--out")
+    expect read_file("customs") == "GB-1\nGB-2\n"
+  })
+}

@@ -39,6 +39,14 @@ cat piped | expect_exit 2 "$PROGRAM" /dev/stdin --out piped
 expect_text err '--out holds a journal or a new filing'
 expect_text piped HEARTBEAT
 
+gzip -c piped > piped.gz
+zcat piped.gz | expect_exit 2 "$PROGRAM" /dev/stdin --out piped.gz
+zcat piped.gz | cmp - piped
+
+iconv -f UTF-8 -t UTF-16 piped > wide
+iconv -f UTF-16 -t UTF-8 wide | expect_exit 2 "$PROGRAM" /dev/stdin --out wide
+iconv -f UTF-16 -t UTF-8 wide | cmp - piped
+
 # Looking at what --out holds mustn't read from a stream.
 expect_exit 1 "$PROGRAM" piped --out /dev/stdout
 expect_text out 'warehouse has reached 2'
