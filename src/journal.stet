@@ -180,9 +180,20 @@ pub fn sent_line(sent: Message) -> Text {
   "{Side.warehouse.mark} {sent.encode()}"
 }
 
+spec fn is_expendable(line: [u8]) -> Bool {
+  line.size == 0
+    or (line.starts_with(">") and any sent: Message {
+      message.spells(line[1..].trim_start(), sent)
+        and (sent.is_duplicate or sent.kind is :request(_, _))
+    })
+}
+
 // True if the text has any trace of a message, even a damaged one, that isn't a resend, a gap
 // filler or a request. So a new filing counts, since the text may be the only record of it.
 pub fn is_more_than_recovery(text: [u8]) -> Bool {
+  // Rule 7: otherwise, replacing the text loses nothing but blank lines and recovery messages.
+  claim result or every line in text.parts('\n') { is_expendable(line.trim()) }
+
   text.split('\n').any(line => line.contains("LEN=") and not is_recovery_line(line.trim()))
 }
 
