@@ -188,13 +188,13 @@ spec fn is_expendable(line: [u8]) -> Bool {
     })
 }
 
-// True if the text has any trace of a message, even a damaged one, that isn't a resend, a gap
-// filler or a request. So a new filing counts, since the text may be the only record of it.
+// True unless each line is blank, or an intact resend, gap filler or request. So a new filing
+// counts, since the text may be the only record of it.
 pub fn is_more_than_recovery(text: [u8]) -> Bool {
   // Rule 7: otherwise, replacing the text loses nothing but blank lines and recovery messages.
   claim result or every line in text.parts('\n') { is_expendable(line.trim()) }
 
-  text.split('\n').any(line => line.contains("LEN=") and not is_recovery_line(line.trim()))
+  text.split('\n').any(line => not line.trim().is_empty() and not is_recovery_line(line.trim()))
 }
 
 fn is_recovery_line(line: [u8]) -> Bool {

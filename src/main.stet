@@ -41,18 +41,22 @@ fn stop(outcome: Outcome, error: io.Error) -> u8 {
 fn refuse(reason: LogLine) -> u8 { cli.report(cli.invalid("resend-resolver", reason)) }
 
 // A journal that's piped in can't be traced to its file, so this goes by what the file holds.
-fn holds_a_journal(path: Path) -> Bool {
-  stat = io.stat(path) else return false
-  stat.kind is :file and journal.is_more_than_recovery(io.read(path))
+fn would_lose_data(out: cli.File) -> Bool {
+  // These are written as streams, even if they've been redirected to a file.
+  if out.text() is "/dev/stdout" | "/dev/fd/1" | "/dev/stderr" | "/dev/fd/2" { return false }
+
+  stat = io.stat(out.path()) else return false
+  stat.kind is :file and journal.is_more_than_recovery(io.read(out.path()))
 }
 
 fn main() -> u8 {
-  // Rule 7: it writes only one file, once it has found that it's not this journal or any other.
+  // Rule 7: it writes only one file, once it has found that nothing in it would be lost.
   claim never uses files except [files.read, io.save_or_print]
   claim io.save_or_print.calls.size <= 1
   claim before io.save_or_print(out, _) {
-    io.reader returned _
-      and any holds_a_journal(checked) returned is_journal { not is_journal and out == checked }
+    io.reader returned _ and any would_lose_data(checked) returned is_occupied {
+      not is_occupied and out == checked.path()
+    }
   }
 
   // That goes for each file that it has read, or checking customs' list alone would do.
@@ -82,8 +86,10 @@ fn main() -> u8 {
       if is_list { return refuse("--out is the --confirmed list") }
     }
 
-    is_occupied = holds_a_journal(out.path()) catch e { return stop(:cannot_start, e) }
-    if is_occupied { return refuse("--out holds a journal or a new filing") }
+    is_occupied = would_lose_data(out) catch e { return stop(:cannot_start, e) }
+    if is_occupied {
+      return refuse("--out holds a journal or a new filing, or other data that would be lost")
+    }
   }
 
   var confirmed = Set<Text>(), lists_read = Set<(Int, Int)>()

@@ -139,9 +139,22 @@ test "no journal is overwritten, however long or worn" (lines: WornLines, kiloby
   })
 }
 
-test "a file that isn't a journal is replaced" with scenarios {
+const saved_earlier = journal_of("> 1 dup GAPFILL TO=1, > 2 dup NOTICE, > 3 RESEND FROM=1")
+
+test "one line of anything else keeps a file from being replaced" with scenarios {
+  other = each("notes\n", "< ?\n", "#\n", "\u{0}\n", damaged("> 2 dup NOTICE"))
+  text = each("", saved_earlier) + other + each("", saved_earlier)
+  with_journal(example, () => {
+    write_file("out", text)
+    expect run_command("journal --out out").exit_code == 2
+    expect read_file("out") == text
+  })
+}
+
+test "a file of recovery messages and blank lines is replaced" with scenarios {
   with_journal(journal_of("> 1 LOGON, < 1 RESEND FROM=1"), () => {
-    write_file("out", each("", "notes\n", "< ?\n", journal_of("> 2 dup NOTICE, > 3 RESEND FROM=1")))
+    lines = each("", saved_earlier) + each("", " \t\n\n")
+    write_file("out", lines.replace("\n", each("\n", "\r\n")))
     expect run_command("journal --out out").exit_code == 0
     expect read_file("out") == journal_of("> 1 dup GAPFILL TO=1")
   })
@@ -536,11 +549,11 @@ test "nothing is written if customs' list can't be read, or is one of the other 
   (before, after) = (each("", "--confirmed good"), each("", "--confirmed good"))
   with_journal(example, () => {
     write_file("wide", [0xff, 0xfe, 'A', 0])
-    write_file("out", "GB-1002\n")
+    write_file("out", saved_earlier)
     write_file("good", "GB-1003\n")
     result = run_command("journal {before} --confirmed {list} {after} --out out")
     expect result.exit_code == 2 and result.stdout == "" and result.stderr.contains(reason)
-    expect read_file("out") == "GB-1002\n" and read_file("journal") == example
+    expect read_file("out") == saved_earlier and read_file("journal") == example
   })
 }
 

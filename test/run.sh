@@ -52,6 +52,15 @@ expect_exit 1 "$PROGRAM" piped --out /dev/stdout
 expect_text out 'warehouse has reached 2'
 "$PROGRAM" piped --out /dev/stdout | grep -F 'warehouse has reached 2' > /dev/null
 
+# A stream that's added to a log replaces nothing.
+echo '< LEN=21|SEQ=2|TYPE=HEARTBEAT|SUM=9f507da8|' > gap
+for stream in /dev/stdout /dev/fd/1 /dev/stderr /dev/fd/2; do
+  echo notes > log
+  "$PROGRAM" gap --out "$stream" >> log 2>&1
+  expect_text log notes
+  grep -q '^> .*TYPE=RESEND' log
+done
+
 expect_exit 2 "$PROGRAM" damaged --confirmed hard-link
 expect_text err '--confirmed is the journal'
 
