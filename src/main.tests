@@ -1200,3 +1200,34 @@ test "customs' list isn't replaced, even if it isn't given as one" with scenario
     expect read_file("customs") == "GB-1\nGB-2\n"
   })
 }
+
+test "after a damaged logon, another reset gets the link going" with scenarios {
+  text = journal_of("{logons}, > 2 DECLARATION REF=GB-1")
+    + damaged("> 1 LOGON RESET=Y")
+    + journal_of("< 1 LOGON RESET=Y, {reset}")
+
+  with_journal(text, () => {
+    expect run_command("journal --refile GB-1") == CommandResult {
+      exit_code: 1,
+      stdout: """
+        Counters in series 2:
+          warehouse has reached 1
+          gateway has reached 1
+
+        Declarations:
+          missing       ?             series 1, after number 2: no intact copy, so it may have been a declaration
+          missing       GB-1          series 1, number 2: it's being filed again as number 2
+
+        Recovery messages:
+          > LEN=32|SEQ=2|TYPE=DECLARATION|REF=GB-1|SUM=3264a1cf|
+
+        Left undone: none
+
+        Faults:
+          line 4: damaged message: SUM is 00000000, but the checksum is 232623f0
+          line 5: old number 1 proposes a reset that wasn't agreed
+
+        """,
+    }
+  })
+}
