@@ -1,6 +1,6 @@
 // What has to hold however a reset goes wrong. Each side counts on from its own last reset logon,
 // whether or not the other has answered it.
-import ./helpers { journal_of }
+import ./helpers { damaged, journal_of }
 import ./journal { Side }
 import ./resolve { Resolution }
 
@@ -8,6 +8,7 @@ type Reference = a | b
 
 type Step =
   | resets(Side)
+  | resets_on_damaged_line(Side)
   | beats(Side)
   | tears_a_line(Side)
   | logs_out(Side)
@@ -21,7 +22,13 @@ type Steps = List<Step> where it.size <= 5
 fn all_steps() -> List<Step> {
   var steps: List<Step> = [:declares_a_differently, :gateway_skips_ahead]
   for side in Side.all {
-    steps.extend([:resets(side), :beats(side), :tears_a_line(side), :logs_out(side)])
+    steps.extend([
+      :resets(side),
+      :resets_on_damaged_line(side),
+      :beats(side),
+      :tears_a_line(side),
+      :logs_out(side),
+    ])
   }
 
   for reference in Reference.all {
@@ -47,6 +54,10 @@ fn Link.play(edit self, step: Step) {
     :resets(side) => {
       @counts[Int(side)] = 0
       @write(side, "LOGON RESET=Y")
+    }
+    :resets_on_damaged_line(side) => {
+      @counts[Int(side)] = 1
+      @text += damaged("{side.mark} 1 LOGON RESET=Y")
     }
     :beats(side) => @write(side, "HEARTBEAT")
     :tears_a_line(side) => {
@@ -118,7 +129,9 @@ test "an acknowledgement lasts, whatever three lines come between a reset's logo
   }
 }
 
-fn without_resets(steps: [Step]) -> List<Step> { steps.filter(step => step is not :resets(_)) }
+fn without_resets(steps: [Step]) -> List<Step> {
+  steps.filter(step => step is not :resets(_) | :resets_on_damaged_line(_))
+}
 
 fn expect_held(link: Link) {
   recovery = link.resolved().recovery
@@ -136,4 +149,58 @@ test "nothing is written while a proposer counts on unanswered, whichever lines 
     if step != :resets(opposite(proposer)) { link.play(step) }
     expect_held(link)
   }
+}
+
+fn expect_reset_works(take link: Link, proposer: Side) {
+  series = link.resolved().series
+  link.play(:resets(proposer))
+  expect_held(link)
+
+  link.play(:resets(opposite(proposer)))
+  result = resolve.resolve(link.text, named: Set.of(["stranded"]))
+  expect result.series == series + 1 and result.recovery.undone == []
+  expect result.recovery.messages.map(sent => journal.sent_line(sent) + "\n")
+    == [journal_of("> 2 DECLARATION REF=stranded")]
+}
+
+fn link_with_stranded_declaration(steps: [Step]) -> Link {
+  var link = Link {}
+  link.write(:warehouse, "DECLARATION REF=stranded")
+  for step in steps { link.play(step) }
+  link
+}
+
+fn logon(side: Side, is_damaged: Bool) -> Step {
+  if is_damaged { :resets_on_damaged_line(side) } else { :resets(side) }
+}
+
+type Mishap = proposal_damaged | answer_damaged | both_damaged | line_break_lost
+
+test "whichever logon of a reset is damaged, either side can propose another" (
+  before: Steps,
+  crossing: Side?,
+  after: Steps,
+) {
+  (first, mishap) = (each(Side.all), each(Mishap.all))
+  var link = link_with_stranded_declaration(without_resets(before))
+  link.play(logon(first, is_damaged: mishap is :proposal_damaged | :both_damaged))
+  if mishap is :line_break_lost {
+    _ = link.text.pop()
+  } else if crossing is some(side) {
+    link.play(:beats(side))
+  }
+
+  link.play(logon(opposite(first), is_damaged: mishap is :answer_damaged | :both_damaged))
+  for step in without_resets(after) { link.play(step) }
+  expect_held(link)
+  for proposer in Side.all { expect_reset_works(link, proposer) }
+}
+
+test "whatever came before, a reset works once both sides have logged out" (
+  before: List<Step>,
+  first_out: Side,
+  proposer: Side,
+) {
+  logouts: Steps = [:logs_out(first_out), :logs_out(opposite(first_out))]
+  expect_reset_works(link_with_stranded_declaration(before + logouts), proposer)
 }
