@@ -20,6 +20,8 @@ pub data Entry {
   sender: Side,
   reading: Reading,
   may_hide_reset: Bool = false,  // The line is damaged, but a reset's field can be seen in it.
+  // That field can be seen twice, as when a line break is lost.
+  may_hide_both_logons: Bool = false,
 }
 
 pub spec fn is_in_order(entries: [Entry]) -> Bool {
@@ -166,7 +168,8 @@ fn parse_entry(line: Int, text: [u8]) -> Entry {
 }
 
 fn unreadable(line: Int, text: [u8], sender: Side, take reading: Reading) -> Entry {
-  Entry { line, sender, reading, may_hide_reset: text.contains("RESET=Y|") }
+  may_hide_both_logons = text.cut_bytes("RESET=Y|").1 is some(rest) and rest.contains("RESET=Y|")
+  Entry { line, sender, reading, may_hide_reset: text.contains("RESET=Y|"), may_hide_both_logons }
 }
 
 pub spec fn is_sent_line(line: [u8], sent: Message) -> Bool {

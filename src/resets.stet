@@ -1,6 +1,9 @@
 // Finds the agreed resets. One side proposes a reset by its logon, and the other agrees by its own.
 // Each side's new count begins at its own logon, so messages that cross on the link are in
 // different series.
+//
+// A damaged logon is paired like an intact one, but that pair agrees to nothing. Otherwise its
+// other half would be left over, and be paired with the next reset's proposal.
 import ./journal { Entry, Side, is_in_order }
 import ./meaning { is_reset_logon }
 import ./message { Number, max_number }
@@ -9,21 +12,24 @@ part proofs/resets
 
 type Proposal {
   proposer: Side,
+  is_intact: Bool,
   at: Int,              // its position in its series
   position: Int,        // its position in the journal
   reached: Number = 1,  // the proposer's new count so far
 }
 
-type Response = agrees | drops | waits
+type Response = agrees | spoils | drops | waits
 
 // `first_declared` has the position in the journal of each reference's first declaration.
 fn Proposal.response(self, entry: Entry, first_declared: Map<Text, Int>) -> Response {
+  if entry.sender != @proposer and shows_reset(entry) {
+    return if @is_intact and is_reset(entry) { :agrees } else { :spoils }
+  }
+
   :intact(message) = entry.reading else return :waits
   if entry.sender == @proposer {
     continues_new_count = message.number - 1 == @reached and not message.is_duplicate
     if continues_new_count and message.kind is not :logon { :waits } else { :drops }
-  } else if is_reset(entry) {
-    :agrees
   } else if message.kind is :logon | :logout and not message.is_duplicate {
     :drops
   } else if message.kind is :acknowledgement(reference)
@@ -49,6 +55,8 @@ pub fn is_reset(entry: Entry) -> Bool {
   entry.reading is :intact(message) and message.kind is :reset and not message.is_duplicate
 }
 
+fn shows_reset(entry: Entry) -> Bool { is_reset(entry) or entry.may_hide_reset }
+
 spec fn sent_by(entries: [Entry], side: Side) -> [Entry] {
   entries.filter(entry => entry.sender == side)
 }
@@ -69,6 +77,7 @@ spec fn is_open(exchange: [Entry]) -> Bool {
   last = exchange.last() else return false
   if exchange.size == 1 { return is_reset_logon(last) }
   is_open(exchange[..exchange.size - 1])
+    and (last.sender == exchange[0].sender or not last.may_hide_reset)
     and if last.reading is :intact(message) {
       if last.sender == exchange[0].sender {
         not message.is_duplicate
@@ -160,7 +169,7 @@ pub fn split(take entries: List<Entry>) -> List<List<Entry>> {
       0 <= proposal.at < current.size
         and 0 <= proposal.position == at - (current.size - proposal.at)
         and current[proposal.at..] == all[proposal.position..at]
-        and is_open(current[proposal.at..])
+        and (not proposal.is_intact or is_open(current[proposal.at..]))
         and proposal.proposer == current[proposal.at].sender
         and proposal.reached == new_count(current[proposal.at..])
         and every since in proposal.position..at { not overtakes(all, proposal.position, since) }
@@ -189,6 +198,7 @@ pub fn split(take entries: List<Entry>) -> List<List<Entry>> {
       _ = first_declared.get_or_insert(reference, at)
     }
 
+    var may_propose = shows_reset(entry) and not entry.may_hide_both_logons
     if edit open is some(proposal) {
       match proposal.response(entry, first_declared) {
         :agrees => {
@@ -201,13 +211,22 @@ pub fn split(take entries: List<Entry>) -> List<List<Entry>> {
           open = none
           continue
         }
+        :spoils => {
+          open = none
+          may_propose = false
+        }
         :drops => open = none
         :waits => proposal.count(entry)
       }
     }
 
-    if is_reset(entry) {
-      open = Proposal { proposer: entry.sender, at: current.size, position: at }
+    if may_propose and open is none {
+      open = Proposal {
+        proposer: entry.sender,
+        is_intact: is_reset(entry),
+        at: current.size,
+        position: at,
+      }
     }
 
     current.push(entry)

@@ -1,4 +1,4 @@
-import ./helpers { journal_of, line_of }
+import ./helpers { damaged, journal_of, line_of }
 import ./journal
 
 // The line numbers in each series, when the shorthand follows two ordinary logons.
@@ -51,6 +51,10 @@ test "a duplicate or a damaged line agrees to nothing" {
   expect lines_after_logons("{ours}, {each("< 1 dup LOGON RESET=Y", "< ?")}") == "1 2 3 4"
 }
 
+test "a damaged line that shows no reset isn't taken for a logon" {
+  expect lines_after_logons("> ?, {theirs}, > ?, {ours}") == "1 2 3 5 / 4 6"
+}
+
 test "a journal may begin with a reset, or be empty" {
   expect split(journal.parse(journal_of(each("{ours}, {theirs}", "")))).size == 1
 }
@@ -66,6 +70,7 @@ table Sent    | number: Int | shorthand: Str {
   request     | 2           | "RESEND FROM=1"
   notice      | 3           | "NOTICE"
   paper       | 2           | ""  // the warehouse's declaration, or the gateway's acknowledgement of it
+  bad_reset   | 1           | "LOGON RESET=Y"  // with the wrong checksum
   damaged     | 0           | ""
 }
 
@@ -78,26 +83,25 @@ fn Line.entry(self) -> Entry {
     else => "{@sent.number} {@sent.shorthand}"
   }
 
-  journal.parse(line_of("{@sender.mark} {shorthand}"))[0]
+  marked = "{@sender.mark} {shorthand}"
+  journal.parse(if @sent is :bad_reset { damaged(marked) } else { line_of(marked) })[0]
 }
 
-// Where the other side agrees to the proposal at `from`, if it does.
-fn agreement_to(lines: [Line], from: Int) -> Int? {
+// Where the proposal at `from` is answered or lapses, if it does.
+fn end_of_proposal(lines: [Line], from: Int) -> Int? {
   var count = 1
   for at in from + 1..lines.size {
     sent = lines[at].sent
     if lines[at].sender == lines[from].sender {
       count += 1
       goes_on = sent is :logout | :request | :notice | :paper and sent.number == count
-      if not goes_on and sent is not :damaged { return none }
-    } else if sent is :reset {
+      if not goes_on and sent is not :damaged | :bad_reset { return at }
+    } else if sent is :reset | :bad_reset | :logon | :logout {
       return at
-    } else if sent is :logon | :logout {
-      return none
     } else if lines[at] == Line { sender: :gateway, sent: :paper }
         and lines[..at].find(Line { sender: :warehouse, sent: :paper }) is some(declared)
         and declared > from {
-      return none
+      return at
     }
   }
 
@@ -106,11 +110,13 @@ fn agreement_to(lines: [Line], from: Int) -> Int? {
 
 // A line's series is the number of agreed resets that its sender has logged on for by then.
 fn model_series(lines: [Line]) -> List<List<Int>> {
-  var logons = List<Int>()
+  var logons = List<Int>(), next = 0
   for from, line in lines {
-    if line.sent is :reset and not logons.has(from) and agreement_to(lines, from) is some(to) {
-      logons.extend([from, to])
-    }
+    if from < next or line.sent is not :reset | :bad_reset { continue }
+    to = end_of_proposal(lines, from) else break
+    is_answer = lines[to].sender != line.sender and lines[to].sent is :reset | :bad_reset
+    next = if is_answer { to + 1 } else { to }
+    if is_answer and line.sent is :reset and lines[to].sent is :reset { logons.extend([from, to]) }
   }
 
   var all = List.filled(logons.size / 2 + 1, List<Int>())
