@@ -282,6 +282,15 @@ test "each of a proposer's damaged lines is allowed one number, and no more" {
   expect_recovery("{reached}, > 1 LOGON RESET=Y, < 1 LOGON RESET=Y", "")
 }
 
+test "a side that proposes again may go back to its first new count" {
+  expect_recovery(
+    "> 1 LOGON, > 2 DECLARATION REF=MON, > 1 LOGON RESET=Y, {each("> ?", "> 2 HEARTBEAT")}, "
+      + "> 1 LOGON RESET=Y, > 3 HEARTBEAT, < 1 RESEND FROM=2",
+    "",
+    [:reset_unsettled],
+  )
+}
+
 test "a proposal in a side's first line can be given up or agreed, like any other" {
   proposed = "> 1 LOGON, > 2 NOTICE, {each("", "< ?, ")}< 1 LOGON RESET=Y"
   expect_recovery(proposed, "", [:reset_unsettled])

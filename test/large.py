@@ -72,6 +72,30 @@ check(
     ["--confirmed", "customs"] + [f"--refile=GB-{n}" for n in reversed(named)],
 )
 
+check(
+    "acknowledgements last through many proposals that were never answered",
+    [
+        line(">", 1, "LOGON|RESET=Y") + line(">", 2, declaration(n)) + line("<", 2, f"ACK|REF=GB-{n}")
+        + line("<", 1, "LOGON|RESET=Y") + line(">", 1, "LOGON|RESET=Y")
+        for n in odd
+    ],
+    [],
+    1, "acknowledged", len(odd),
+)
+
+for n in named[:5_000]:
+    with open(f"customs-{n}", "w", encoding="utf-8") as file:
+        file.write(f"GB-{n}")
+
+check(
+    "each of many lists confirms one declaration",
+    [line(">", n, declaration(n)) for n in cut_off]
+    + [line(">", 1, "LOGON|RESET=Y"), line("<", 1, "LOGON|RESET=Y")],
+    [],
+    1, "confirmed", 5_000,
+    [f"--confirmed=customs-{n}" for n in named[:5_000]],
+)
+
 types = [f"POLL{n}" for n in range(20_000)]
 housekeeping = [f"--housekeeping={name}" for name in types]
 
