@@ -1,5 +1,7 @@
 # Reviews
 
+Bugs 1 to 5 have been fixed, and the owner has settled the questions of both reviews.
+
 ## 2027-01-07, at 27e5a9a
 
 Three bugs were found, all in the built program.
