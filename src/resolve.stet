@@ -82,8 +82,6 @@ pub fn resolve(
   register = Register.new(paperwork)
   prove register.papers == papers
   listings.append(register.list(current, confirmed))
-  prove rules.lists_every_declaration(listings, papers)
-  prove every line in listings { rules.follows_customs(line, papers, confirmed) }
   listings.sort_by(listing => Int(listing.standing.status))
   prove rules.lists_every_declaration(listings, papers)
   prove every line in listings { rules.follows_customs(line, papers, confirmed) }
