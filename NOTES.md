@@ -1,9 +1,5 @@
 # Notes
 
-## Open questions about the spec
-- **Does rule 13 cover a reference that's listed as acknowledged with "the journal has no intact copy"?** It's taken not to. That line stays, but a declaration that's later sent afresh under the reference gets its own, and is filed again if it's missing and named. That's the owner's earlier decision, below.
-- **Does a journal whose first line is a damaged reset logon "open with a reset's logon"?** It's taken not to, since by rule 5 that line isn't believed. So the other side's reset logon holds everything up.
-
 ## Rules that must always hold
 1. A gap filler never skips a declaration, or a number that might have been one.
 2. A resent declaration has its original number and contents, and is marked as a possible duplicate.
@@ -17,7 +13,7 @@
 10. A declaration is filed again only if we named it and it's listed as missing, and then just once, with its exact contents, under a number above every other in its series so far. If a named one isn't filed, we're told why.
 11. Customs' list never makes a declaration acknowledged. Neither `--confirmed` nor `--refile` changes a resend, a gap filler or a request.
 12. `--housekeeping` never changes a counter or a declaration's status. Without it, only the protocol's own types are housekeeping.
-13. Once a declaration is listed as acknowledged, no lines added to the journal's end change that, or get it filed again.
+13. Once a declaration is listed as acknowledged, no lines added to the journal's end change that, or get it filed again. An acknowledgement with "no intact copy" doesn't cover a declaration that's later sent afresh under its reference.
 14. Nothing is written while a proposed reset is unsettled, and we're told why.
 
 ## Other rules
@@ -33,6 +29,7 @@
 - A declaration that's marked `<` counts as a damaged line of the warehouse's, and an acknowledgement that's marked `>` as one of the gateway's.
 - A proposed reset lapses if the other side sends a plain logon or a logout, or acknowledges a reference that was first declared since. It also lapses if the proposer logs on again or sends anything but 2, 3 and so on, counting on from the end of any gap filler. Messages that cross an agreed reset stay in their sender's series.
 - A damaged line that shows `RESET=Y|` is paired as its side's logon, but doesn't replace a proposal that its side has open. One that shows it twice proposes nothing, since it may hold both logons.
+- A journal whose first line is a damaged reset logon doesn't open with a reset, so the other side's reset logon holds everything up.
 - Acknowledgements are matched to declarations in the journal's order, whatever their series.
 - After a reset that wasn't agreed, nothing is written until the proposer goes back to its old count or a reset is agreed. A side can't go back once it has counted up to its highest number again, if that's above 1, or has sent a fresh number that its new count could have reached. Proposing again doesn't lower what it could have reached.
 - A damaged line of the warehouse's counts as its own such reset if the line shows `RESET=Y|`, or may have been the other half of the gateway's. A declaration that's only marked wrongly isn't searched for `RESET=Y|`, since its checksum shows that it's no logon.
