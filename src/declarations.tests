@@ -1,4 +1,4 @@
-import ./helpers { journal_of }
+import ./helpers { journal_of, reset }
 import ./resolve
 
 fn list_for(shorthand: Str) -> List<Listing> { resolve.resolve(journal_of(shorthand)).declarations }
@@ -8,7 +8,6 @@ fn standings(shorthand: Str) -> Text {
 }
 
 const a = "DECLARATION REF=A KG=5"
-const reset = "> 1 LOGON RESET=Y, < 1 LOGON RESET=Y"
 const sent = "> 1 LOGON, < 1 LOGON, > 2 {a}"
 
 test "a declaration is outstanding until the gateway acknowledges it" {

@@ -1,5 +1,4 @@
-import ./helpers { journal_of }
-import ./journal
+import ./helpers { journal_of, recovery_lines, reset }
 import ./resolve { Resolution }
 
 // Spaces separate the references.
@@ -10,13 +9,11 @@ fn refiled(shorthand: Str, named: Str, confirmed: Str = "") -> Resolution {
 fn set_of(references: Str) -> Set<Text> { Set.of(references.words().map(word => copy word)) }
 
 fn expect_messages(result: Resolution, expected: Str) {
-  expect result.recovery.messages.map(sent => journal.sent_line(sent) + "\n").join("")
-    == journal_of(expected)
+  expect recovery_lines(result) == journal_of(expected)
 }
 
 const a = "DECLARATION REF=A KG=5"
 const b = "DECLARATION REF=B KG=7"
-const reset = "> 1 LOGON RESET=Y, < 1 LOGON RESET=Y"
 const cut_off = "> 1 LOGON, < 1 LOGON, > 2 {a}, > 3 {b}, {reset}"
 
 test "a declaration is filed again, however it went missing" {

@@ -1,4 +1,10 @@
+// What the tests share. They write journals in the shorthand that `line_of` describes.
 import ./frame
+import ./journal
+import ./resolve { Resolution }
+
+pub const logons = "> 1 LOGON, < 1 LOGON"
+pub const reset = "> 1 LOGON RESET=Y, < 1 LOGON RESET=Y"
 
 // Turns shorthand such as "> 2 dup DECLARATION REF=A" into a journal's line, with its length and
 // checksum. A sender's mark followed by "?" stands for a damaged line.
@@ -18,3 +24,8 @@ pub fn journal_of(shorthand: Str) -> Text {
 
 // The line, with the wrong checksum.
 pub fn damaged(shorthand: Str) -> Text { "{line_of(shorthand).cut_text("SUM=").0}SUM=00000000|\n" }
+
+// The recovery messages, as they'd be added to the journal.
+pub fn recovery_lines(result: Resolution) -> Text {
+  result.recovery.messages.map(sent => journal.sent_line(sent) + "\n").join("")
+}

@@ -1,7 +1,6 @@
 // Types that are named as housekeeping, and where they meet the other rules.
 import ./faults { Problem }
-import ./helpers { journal_of }
-import ./journal
+import ./helpers { journal_of, recovery_lines }
 import ./numbers
 import ./resolve { Resolution }
 
@@ -9,16 +8,12 @@ fn resolved(shorthand: Str, named_types: [Text]) -> Resolution {
   resolve.resolve(journal_of(shorthand), named_types: Set.of(named_types))
 }
 
-fn lines_of(result: Resolution) -> Text {
-  result.recovery.messages.map(sent => journal.sent_line(sent) + "\n").join("")
-}
-
 fn problems_of(result: Resolution) -> List<Problem> { result.faults.map(fault => fault.problem) }
 
 test "a named type shares a gap filler with other housekeeping" {
   result =
     resolved("> 1 LOGON, > 2 STATUS, > 3 A=é, > 4 NOTICE, < 1 RESEND FROM=1", ["STATUS", "A=é"])
-  expect lines_of(result) == journal_of("> 1 dup GAPFILL TO=3, > 4 dup NOTICE")
+  expect recovery_lines(result) == journal_of("> 1 dup GAPFILL TO=3, > 4 dup NOTICE")
 }
 
 test "a name changes nothing unless it's exactly a type that wasn't housekeeping" {
@@ -30,7 +25,7 @@ test "a name changes nothing unless it's exactly a type that wasn't housekeeping
 
 test "a declaration isn't housekeeping, even if its type is named" {
   asked = "> 1 STATUS, > 2 DECLARATION REF=A, < 1 RESEND FROM=1"
-  expect lines_of(resolved(asked, ["DECLARATION", "STATUS"]))
+  expect recovery_lines(resolved(asked, ["DECLARATION", "STATUS"]))
     == journal_of("> 1 dup GAPFILL TO=1, > 2 dup DECLARATION REF=A")
   expect problems_of(resolved("{asked}, > 1 dup GAPFILL TO=2", ["DECLARATION", "STATUS"]))
     == [:skips_business(2)]
@@ -44,7 +39,7 @@ test "a named type isn't skipped if a declaration may have had its number" {
   )
   result =
     resolved("> 1 STATUS, {sharing}, > 3 STATUS, < 1 RESEND FROM=1", ["STATUS", "DECLARATION"])
-  expect lines_of(result) == journal_of("> 1 dup GAPFILL TO=1, > 3 dup GAPFILL TO=3")
+  expect recovery_lines(result) == journal_of("> 1 dup GAPFILL TO=1, > 3 dup GAPFILL TO=3")
   expect result.recovery.undone == [:unanswered(numbers.single(2))]
 }
 

@@ -1,7 +1,7 @@
 // These tests run the real main on a simulated machine.
 import server/scenarios { CommandResult, check_all_or_nothing, read_file, run_command, write_file }
 import ./frame
-import ./helpers { damaged, journal_of }
+import ./helpers { damaged, journal_of, logons, reset }
 
 fn with_journal(text: Text, scene: fn()) {
   scenarios.run(main, autostart: false, files: [("journal", text)], scene)
@@ -509,8 +509,6 @@ test "a comment may set one message aside, or quote a torn one" with scenarios {
 const rum = "DECLARATION REF=GB-3001 GOODS=rum LITRES=40"
 const gin = "DECLARATION REF=GB-3002 GOODS=gin LITRES=75"
 const rose = "DECLARATION REF=GB-3003 GOODS=rosé LITRES=90"
-const logons = "> 1 LOGON, < 1 LOGON"
-const reset = "> 1 LOGON RESET=Y, < 1 LOGON RESET=Y"
 
 test "a declaration that customs has no longer needs a clerk" with scenarios {
   with_journal(journal_of("{logons}, > 2 {rum}, {reset}"), () => {

@@ -1,14 +1,11 @@
-import ./helpers { journal_of }
+import ./helpers { journal_of, recovery_lines }
 import ./journal
 import ./resolve
 
-fn recovery_for(shorthand: Str) -> Recovery { resolve.resolve(journal_of(shorthand)).recovery }
-
 fn expect_recovery(shorthand: Str, expected: Str, undone: [Undone] = []) {
-  recovery = recovery_for(shorthand)
-  expect recovery.messages.map(sent => journal.sent_line(sent) + "\n").join("")
-    == journal_of(expected)
-  expect recovery.undone == undone
+  result = resolve.resolve(journal_of(shorthand))
+  expect recovery_lines(result) == journal_of(expected)
+  expect result.recovery.undone == undone
 }
 
 fn span(first: Number, last: Number) -> Span { Span { first, last } }

@@ -1,6 +1,6 @@
 // What has to hold however a reset goes wrong. Each side counts on from its own last reset logon,
 // whether or not the other has answered it.
-import ./helpers { damaged, journal_of }
+import ./helpers { damaged, journal_of, recovery_lines }
 import ./journal { Side }
 import ./resolve { Resolution }
 
@@ -159,8 +159,7 @@ fn expect_reset_works(take link: Link, proposer: Side) {
   link.play(:resets(opposite(proposer)))
   result = resolve.resolve(link.text, named: Set.of(["stranded"]))
   expect result.series == series + 1 and result.recovery.undone == []
-  expect result.recovery.messages.map(sent => journal.sent_line(sent) + "\n")
-    == [journal_of("> 2 DECLARATION REF=stranded")]
+  expect recovery_lines(result) == journal_of("> 2 DECLARATION REF=stranded")
 }
 
 fn link_with_stranded_declaration(steps: [Step]) -> Link {

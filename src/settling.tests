@@ -1,8 +1,7 @@
 // Compares `--confirmed` and `--refile` with a slow model, written from the ticket. It starts from
 // the result without them, which model.tests checks. Rule 12 is tried on the same journals.
 import ./declarations { Listing }
-import ./helpers { journal_of }
-import ./journal
+import ./helpers { journal_of, recovery_lines }
 import ./resolve { Resolution }
 
 type Reference = a | b | c | d
@@ -107,10 +106,6 @@ fn Link.refusal(self, so_far: Resolution, reference: Str) -> Text? {
   none
 }
 
-fn lines_of(result: Resolution) -> Text {
-  result.recovery.messages.map(sent => journal.sent_line(sent) + "\n").join("")
-}
-
 fn compare(link: Link, confirmed: [Text], named: [Text]) {
   plain = resolve.resolve(link.text)
   var expected = copy plain
@@ -124,7 +119,7 @@ fn compare(link: Link, confirmed: [Text], named: [Text]) {
   }
 
   is_safe = not plain.recovery.undone.any(undone => undone is :reset_unsettled | :counting_afresh)
-  var lines = lines_of(plain), reasons = List<(Text, Text)>(), filed = List<Text>()
+  var lines = recovery_lines(plain), reasons = List<(Text, Text)>(), filed = List<Text>()
   for reference in named {
     if not is_safe or reasons.any(told => told.0 == reference) { continue }
     if link.refusal(expected, reference) is some(reason) {
@@ -145,7 +140,7 @@ fn compare(link: Link, confirmed: [Text], named: [Text]) {
   }
 
   result = resolve.resolve(link.text, Set.of(confirmed), Set.of(named))
-  expect lines_of(result) == lines and result.faults == plain.faults
+  expect recovery_lines(result) == lines and result.faults == plain.faults
   expect result.declarations.size == expected.declarations.size
   expect expected.declarations.all(row => result.declarations.has(row))
   expect result.declarations.map(row => Int(row.standing.status)).is_sorted()
@@ -190,9 +185,9 @@ test "a filing that was held up is made once a request has taken the unanswered 
   for step in steps { link.play(step) }
   compare(link, [], ["a"])
 
-  first = lines_of(resolve.resolve(link.text, named: Set.of(["a"])))
+  first = recovery_lines(resolve.resolve(link.text, named: Set.of(["a"])))
   expect first == journal_of("> 1 dup GAPFILL TO=1, > 2 dup STATUS, > 3 RESEND FROM=2 TO=2")
-  expect lines_of(resolve.resolve(link.text + first, named: Set.of(["a"])))
+  expect recovery_lines(resolve.resolve(link.text + first, named: Set.of(["a"])))
     == journal_of("> 4 DECLARATION REF=a GOODS=rosé")
 }
 
