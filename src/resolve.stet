@@ -6,7 +6,7 @@ import ./journal { Entry }
 import ./meaning
 import ./numbers { Span }
 import ./recovery { Recovery }
-import ./resets
+import ./reset_pairing
 import ./rules
 import ./series { Series, reports_refusals }
 
@@ -28,8 +28,8 @@ pub fn resolve(
   named: Set<Text> = Set(),
   named_types: Set<Text> = Set(),
 ) -> Resolution {
-  // `resets.split` and `journal.parse` have their own claims.
-  spec all = resets.split(journal.parse(text))
+  // `reset_pairing.split` and `journal.parse` have their own claims.
+  spec all = reset_pairing.split(journal.parse(text))
   spec in_force = all[all.size - 1]
 
   // Rules 1, 2, 3 and 8.
@@ -65,7 +65,7 @@ pub fn resolve(
   shared_types = Frozen.of(named_types)
   var current = Series.new(1, shared_types), paperwork = List<Paper>()
   var listings = List<Listing>(), faults = List<Fault>()
-  for index, entries in take resets.split(journal.parse(text)) {
+  for index, entries in take reset_pairing.split(journal.parse(text)) {
     invariant index == 0 or (current.ordinal == index and current.reflects(all[index - 1]))
     invariant identical(current.sent.named_types, shared_types)
     invariant every done in all[..index] { reports_refusals(faults, done) }

@@ -1,5 +1,5 @@
 // Lemmas for `split`.
-part of resets
+part of reset_pairing
 
 proof fn sides_separate(entries: [Entry], proposer: Side, side: Side) {
   claim sent_by(entries.filter(entry => entry.sender != proposer), side)

@@ -8,7 +8,7 @@ import ./journal { Entry, Side, is_in_order }
 import ./meaning { is_reset_logon }
 import ./message { Number, max_number }
 
-part proofs/resets
+part proofs/reset_pairing
 
 type Proposal {
   proposer: Side,

@@ -1,3 +1,4 @@
+// Which logons are paired as an agreed reset, and so which series each line is in.
 import ./helpers { damaged, journal_of, line_of }
 import ./journal
 

@@ -1,5 +1,6 @@
-// Compares `--confirmed` and `--refile` with a slow model, written from the ticket. It starts from
-// the result without them, which model.tests checks. Rule 12 is tried on the same journals.
+// Compares `--confirmed` and `--refile` with a slow model, written from README.md and NOTES.md. It
+// starts from the result without them, which series_model.tests checks. Rule 12 is tried on the
+// same journals.
 import ./declarations { Listing }
 import ./helpers { journal_of, recovery_lines }
 import ./resolve { Resolution }
