@@ -1,5 +1,5 @@
 // These tests run the real main on a simulated machine, and check its report and its exit codes.
-// Those in command/ do the same for each option, and for when nothing is safe to send.
+// Those in command/ do the same for each option, for recovery messages and for holds.
 import server/scenarios { CommandResult, read_file, run_command }
 import ./frame
 import ./helpers { journal_of, logons, reset }
@@ -125,6 +125,37 @@ test "each message that breaks the format is explained" with scenarios {
         line 6: damaged message: it doesn't end with a SUM field
 
       """)
+  })
+}
+
+test "a declaration or an acknowledgement with the wrong mark isn't believed" with scenarios {
+  text = journal_of(
+    "{logons}, > 2 DECLARATION REF=GB-5001 GOODS=rum, > 2 ACK REF=GB-5001, "
+      + "< 3 DECLARATION REF=GB-5002 GOODS=gin"
+  )
+
+  with_journal(text, () => {
+    expect run_command("journal") == CommandResult {
+      exit_code: 1,
+      stdout: """
+        Counters in series 1:
+          warehouse has reached 2
+          gateway has reached 1
+
+        Declarations:
+          missing       ?             series 1, after number 2: no intact copy, so it may have been a declaration
+          outstanding   GB-5001       series 1, number 2: not acknowledged yet
+
+        Recovery messages: none
+
+        Left undone: none
+
+        Faults:
+          line 4: damaged line: a declaration has to be marked >, and an acknowledgement <
+          line 5: damaged line: a declaration has to be marked >, and an acknowledgement <
+
+        """,
+    }
   })
 }
 

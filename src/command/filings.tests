@@ -300,6 +300,38 @@ test "nothing is filed behind a number that can't be answered" with scenarios {
   })
 }
 
+test "nothing is filed once a request has taken the last number" with scenarios {
+  text = journal_of(
+    "{logons}, > 2 DECLARATION REF=GB-5001 GOODS=rum, {reset}, "
+      + "> 999999999999999998 HEARTBEAT, < 3 HEARTBEAT, < 6 HEARTBEAT"
+  )
+
+  with_journal(text, () => {
+    expect run_command("journal --refile GB-5001") == CommandResult {
+      exit_code: 1,
+      stdout: """
+        Counters in series 2:
+          warehouse has reached 999999999999999998
+          gateway has reached 6, without 2, 4-5
+
+        Declarations:
+          missing       ?             series 2, number 2-999999999999999997: no intact copy, so it may have been a declaration
+          missing       GB-5001       series 1, number 2: a reset came before any acknowledgement
+
+        Recovery messages:
+          > LEN=47|SEQ=999999999999999999|TYPE=RESEND|FROM=2|TO=2|SUM=00a63de6|
+
+        Left undone:
+          can't ask for the gateway's 4-5: the warehouse's numbers have run out, so a reset is needed
+          can't file GB-5001 again: the warehouse's numbers have run out, so a reset is needed
+
+        Faults: none
+
+        """,
+    }
+  })
+}
+
 test "while a reset is unsettled, nothing is filed, but confirming works" with scenarios {
   text = journal_of(
     "{logons}, > 2 {rum}, > 3 {gin}, {reset}, > 2 HEARTBEAT, < 2 HEARTBEAT, < 1 LOGON RESET=Y"

@@ -138,6 +138,37 @@ test "nothing is requested after the warehouse proposes a reset in its first lin
   })
 }
 
+test "a proposer that goes back to its old count is answered from it" with scenarios {
+  text = journal_of(
+    "{logons}, > 2 DECLARATION REF=GB-5001 GOODS=rum, > 3 HEARTBEAT, > 1 LOGON RESET=Y, "
+      + "< 2 LOGOUT, > 4 LOGON, < 3 LOGON, < 4 RESEND FROM=2"
+  )
+
+  with_journal(text, () => {
+    expect run_command("journal") == CommandResult {
+      exit_code: 1,
+      stdout: """
+        Counters in series 1:
+          warehouse has reached 4
+          gateway has reached 4
+
+        Declarations:
+          outstanding   GB-5001       series 1, number 2: the gateway has asked for it again
+
+        Recovery messages:
+          > LEN=51|SEQ=2|DUP=Y|TYPE=DECLARATION|REF=GB-5001|GOODS=rum|SUM=1ea09e27|
+          > LEN=30|SEQ=3|DUP=Y|TYPE=GAPFILL|TO=4|SUM=c4a6dc28|
+
+        Left undone: none
+
+        Faults:
+          line 5: old number 1 proposes a reset that wasn't agreed
+
+        """,
+    }
+  })
+}
+
 test "nothing is sent after both sides log on with number 1 and no reset" with scenarios {
   with_journal(journal_of("{monday}, > 1 LOGON, < 1 LOGON, {tuesday}"), () => {
     expect run_command("journal --out out") == CommandResult {
@@ -297,6 +328,36 @@ test "after a damaged logon, another reset gets the link going" with scenarios {
         Faults:
           line 4: damaged message: SUM is 00000000, but the checksum is 232623f0
           line 5: old number 1 proposes a reset that wasn't agreed
+
+        """,
+    }
+  })
+}
+
+test "after an unanswered proposal, logging out and a reset get the link going" with scenarios {
+  text = journal_of(
+    "{logons}, > 2 DECLARATION REF=GB-5001 GOODS=rum, > 1 LOGON RESET=Y, > 3 LOGOUT, "
+      + "< 2 LOGOUT, < 1 LOGON RESET=Y, > 1 LOGON RESET=Y"
+  )
+
+  with_journal(text, () => {
+    expect run_command("journal --refile GB-5001") == CommandResult {
+      exit_code: 1,
+      stdout: """
+        Counters in series 2:
+          warehouse has reached 1
+          gateway has reached 1
+
+        Declarations:
+          missing       GB-5001       series 1, number 2: it's being filed again as number 2
+
+        Recovery messages:
+          > LEN=45|SEQ=2|TYPE=DECLARATION|REF=GB-5001|GOODS=rum|SUM=46be3179|
+
+        Left undone: none
+
+        Faults:
+          line 4: old number 1 proposes a reset that wasn't agreed
 
         """,
     }
