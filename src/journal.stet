@@ -13,15 +13,17 @@ pub type Reading =
   | joined_to_comment
   | reversed(Message)  // It has one side's mark, but only the other side sends that type.
 
+// How many of a reset's two logons a damaged line may hold, going by how often it shows `RESET=Y|`.
+// It holds both if the line break between them was lost.
+pub type HiddenLogons = neither | one | both
+
 // A line that doesn't begin with a mark counts as the warehouse's, since it may have been a
 // declaration.
-pub data Entry {
-  line: Int,
-  sender: Side,
-  reading: Reading,
-  may_hide_reset: Bool = false,  // The line is damaged, but a reset's field can be seen in it.
-  // That field can be seen twice, as when a line break is lost.
-  may_hide_both_logons: Bool = false,
+pub data Entry { line: Int, sender: Side, reading: Reading, hidden_logons: HiddenLogons = :neither }
+
+// A duplicate is only a copy of an earlier logon.
+pub fn Entry.is_reset(self) -> Bool {
+  @reading is :intact(message) and message.kind is :reset and not message.is_duplicate
 }
 
 pub spec fn is_in_order(entries: [Entry]) -> Bool {
@@ -84,7 +86,7 @@ spec fn has_possible_sender(entry: Entry, text: [u8]) -> Bool {
 
 // Any line whose message can't be read may be a reset's logon, whatever the damage is.
 spec fn notes_reset(entry: Entry, text: [u8]) -> Bool {
-  entry.may_hide_reset
+  (entry.hidden_logons is :one | :both)
     == (entry.reading is not :intact(_) | :reversed(_) and text.contains("RESET=Y|"))
 }
 
@@ -168,8 +170,12 @@ fn parse_entry(line: Int, text: [u8]) -> Entry {
 }
 
 fn unreadable(line: Int, text: [u8], sender: Side, take reading: Reading) -> Entry {
-  may_hide_both_logons = text.cut_bytes("RESET=Y|").1 is some(rest) and rest.contains("RESET=Y|")
-  Entry { line, sender, reading, may_hide_reset: text.contains("RESET=Y|"), may_hide_both_logons }
+  Entry { line, sender, reading, hidden_logons: hidden_logons_in(text) }
+}
+
+fn hidden_logons_in(text: [u8]) -> HiddenLogons {
+  (_, some(rest)) = text.cut_bytes("RESET=Y|") else return :neither
+  if rest.contains("RESET=Y|") { :both } else { :one }
 }
 
 pub spec fn is_sent_line(line: [u8], sent: Message) -> Bool {

@@ -161,7 +161,7 @@ pub spec fn is_resetting(entries: [Entry], side: Side) -> Bool {
   if side is :warehouse {
     may_have_agreed = match entry.sender {
       :warehouse => entry.reading is not :intact(_)
-        and (entry.may_hide_reset or is_resetting(earlier, :gateway))
+        and (entry.hidden_logons is :one | :both or is_resetting(earlier, :gateway))
       :gateway => proposes_reset(earlier, entry) and reach(earlier, side) > highest(earlier, side)
     }
 

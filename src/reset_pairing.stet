@@ -23,7 +23,7 @@ type Response = agrees | spoils | drops | waits
 // `first_declared` has the position in the journal of each reference's first declaration.
 fn Proposal.response(self, entry: Entry, first_declared: Map<Text, Int>) -> Response {
   if entry.sender != @proposer and shows_reset(entry) {
-    return if @is_intact and is_reset(entry) { :agrees } else { :spoils }
+    return if @is_intact and entry.is_reset() { :agrees } else { :spoils }
   }
 
   :intact(message) = entry.reading else return :waits
@@ -50,12 +50,7 @@ fn Proposal.count(edit self, entry: Entry) {
   }
 }
 
-// A duplicate is only a copy of an earlier logon.
-pub fn is_reset(entry: Entry) -> Bool {
-  entry.reading is :intact(message) and message.kind is :reset and not message.is_duplicate
-}
-
-fn shows_reset(entry: Entry) -> Bool { is_reset(entry) or entry.may_hide_reset }
+fn shows_reset(entry: Entry) -> Bool { entry.is_reset() or entry.hidden_logons is :one | :both }
 
 spec fn sent_by(entries: [Entry], side: Side) -> [Entry] {
   entries.filter(entry => entry.sender == side)
@@ -77,7 +72,7 @@ spec fn is_open(exchange: [Entry]) -> Bool {
   last = exchange.last() else return false
   if exchange.size == 1 { return is_reset_logon(last) }
   is_open(exchange[..exchange.size - 1])
-    and (last.sender == exchange[0].sender or not last.may_hide_reset)
+    and (last.sender == exchange[0].sender or last.hidden_logons is :neither)
     and if last.reading is :intact(message) {
       if last.sender == exchange[0].sender {
         not message.is_duplicate
@@ -198,7 +193,7 @@ pub fn split(take entries: List<Entry>) -> List<List<Entry>> {
       _ = first_declared.get_or_insert(reference, at)
     }
 
-    var may_propose = shows_reset(entry) and not entry.may_hide_both_logons
+    var may_propose = shows_reset(entry) and entry.hidden_logons is not :both
     if edit open is some(proposal) {
       match proposal.response(entry, first_declared) {
         :agrees => {
@@ -223,7 +218,7 @@ pub fn split(take entries: List<Entry>) -> List<List<Entry>> {
     if may_propose and open is none {
       open = Proposal {
         proposer: entry.sender,
-        is_intact: is_reset(entry),
+        is_intact: entry.is_reset(),
         at: current.size,
         position: at,
       }

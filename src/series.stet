@@ -5,7 +5,6 @@ import ./journal { Entry, Side }
 import ./meaning
 import ./message { Message, Number, max_number }
 import ./numbers { NumberSet, Span }
-import ./reset_pairing
 
 pub type Series {
   pub readonly ordinal: Int,  // The first series is 1.
@@ -81,7 +80,7 @@ pub fn Series.follow(edit self, entry: Entry, earlier: ProofOnly<List<Entry>>) -
   claim identical(@sent.named_types, (old @sent).named_types)
   claim @reflects(earlier + [entry]) and result.is_right(earlier, entry)
 
-  if @opens_with_reset is none { @opens_with_reset = reset_pairing.is_reset(entry) }
+  if @opens_with_reset is none { @opens_with_reset = entry.is_reset() }
   prove @opens_with_reset == meaning.is_reset_logon(earlier.first() else entry)
   prove @new_counts[0] == meaning.new_count(earlier, :warehouse)
   prove @new_counts[1] == meaning.new_count(earlier, :gateway)
@@ -120,7 +119,9 @@ fn Series.follow_damage(edit self, entry: Entry, problem: Problem) -> Verdict {
       @is_count_in_doubt = true
 
       // The line may have been the warehouse's half of a reset.
-      if entry.may_hide_reset or @resetting.has(:gateway) { @resetting.add(:warehouse) }
+      if entry.hidden_logons is :one | :both or @resetting.has(:gateway) {
+        @resetting.add(:warehouse)
+      }
     }
     :gateway => @received.count_damage()
   }
