@@ -59,8 +59,13 @@ pub fn Counter.new(named_types: Frozen<Set<Text>>) -> Counter {
   Counter { named_types }
 }
 
+// An old number with no duplicate mark.
+pub fn Counter.is_old(self, message: Message) -> Bool {
+  not message.is_duplicate and message.number <= @highest
+}
+
 fn Counter.judge(self, message: Message) -> Verdict {
-  if not message.is_duplicate and message.number <= @highest {
+  if @is_old(message) {
     return :refused(
       if message.kind is :reset { :unagreed_reset } else { :old_number(message.number) }
     )

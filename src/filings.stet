@@ -56,6 +56,7 @@ pub fn file_again(
   edit recovery: Recovery,
 ) {
   proved require recovery.is_without_filings(), every line in list { line.refiled_as is none }
+  proved require if series.watch.hold() is some(hold) { recovery.undone == [:held(hold)] }
 
   // Rule 10.
   claim rules.files_only_the_named(recovery.messages, list, register.papers, named)
@@ -66,12 +67,10 @@ pub fn file_again(
   claim has_same_lines(list, old list)
   claim has_only_filings_added(recovery.messages, (old recovery).messages, series)
   claim has_only_refusals_added(recovery.undone, (old recovery).undone)
-  claim if (old recovery).undone == [:reset_unsettled]
-      or (old recovery).undone == [:counting_afresh] {
-    recovery == old recovery
-  }
+  claim if series.watch.hold() is not none { recovery == old recovery }
 
-  if recovery.undone is [:reset_unsettled | :counting_afresh] { return }
+  // The hold's own reason stands for every named reference.
+  if series.watch.hold() is not none { return }
 
   unfiled = add_filings(named, register, series, edit list, edit recovery)
   add_refusals(named, unfiled, edit recovery.undone)

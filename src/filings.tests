@@ -1,4 +1,5 @@
 import ./helpers { journal_of, recovery_lines, reset }
+import ./holds { Hold }
 import ./resolve { Resolution }
 
 // Spaces separate the references.
@@ -75,12 +76,12 @@ test "the last numbers go to the requests, and then by the list's order" {
 
 test "while nothing is safe to send, that reason stands alone" {
   (rest, reason) = each(
-    ("> 1 LOGON RESET=Y", recovery.Undone.reset_unsettled),
-    ("> 1 HEARTBEAT, < 1 HEARTBEAT", recovery.Undone.counting_afresh),
+    ("> 1 LOGON RESET=Y", Hold.reset_unsettled),
+    ("> 1 HEARTBEAT, < 1 HEARTBEAT", Hold.counting_afresh),
   )
 
   result = refiled("{cut_off}, {rest}", "A B C", confirmed: "B")
-  expect result.recovery == Recovery { undone: [reason] }
+  expect result.recovery == Recovery { undone: [:held(reason)] }
   expect result.declarations.map(row => (row.standing, row.refiled_as))
     == [(:cut_off, none), (:confirmed, none)]
 }

@@ -119,7 +119,7 @@ fn compare(link: Link, confirmed: [Text], named: [Text]) {
     }
   }
 
-  is_safe = not plain.recovery.undone.any(undone => undone is :reset_unsettled | :counting_afresh)
+  is_safe = not plain.recovery.undone.any(undone => undone is :held(_))
   var lines = recovery_lines(plain), reasons = List<(Text, Text)>(), filed = List<Text>()
   for reference in named {
     if not is_safe or reasons.any(told => told.0 == reference) { continue }

@@ -8,14 +8,14 @@ import ./resolve
 test "nothing is sent while a side may be counting from 1" {
   side = each(">", "<")
   proposed = "{day}, < 2 RESEND FROM=6, {side} 1 LOGON RESET=Y"
-  expect_recovery(proposed, "", [:reset_unsettled])
+  expect_recovery(proposed, "", [:held(:reset_unsettled)])
   resumed = if side == ">" { "> 7 HEARTBEAT" } else { "< 3 HEARTBEAT" }
   expect_recovery("{proposed}, {resumed}", "> 6 dup GAPFILL TO=6")
 }
 
 test "a proposal in a side's first line can be given up or agreed, like any other" {
   proposed = "> 1 LOGON, > 2 NOTICE, {each("", "< ?, ")}< 1 LOGON RESET=Y"
-  expect_recovery(proposed, "", [:reset_unsettled])
+  expect_recovery(proposed, "", [:held(:reset_unsettled)])
   expect_recovery("{proposed}, < 9 RESEND FROM=2", "> 2 dup NOTICE, > 3 RESEND FROM=2 TO=8")
   expect_recovery("{proposed}, > 1 LOGON RESET=Y", "")
 }
@@ -39,13 +39,13 @@ test "a side that goes back before it has caught up is answered" {
 test "a new count that catches up with the old one isn't a return to it" {
   monday = "> 1 LOGON, < 1 LOGON, > 2 DECLARATION REF=MON, < 2 ACK REF=MON"
   tuesday = "> 1 LOGON RESET=Y, < ?, > 2 DECLARATION REF=TUE, < 2 HEARTBEAT, > 3 HEARTBEAT"
-  expect_recovery("{monday}, {tuesday}, < 3 RESEND FROM=2", "", [:reset_unsettled])
+  expect_recovery("{monday}, {tuesday}, < 3 RESEND FROM=2", "", [:held(:reset_unsettled)])
 }
 
 test "number 2 isn't a return to an old count of 1" {
-  expect_recovery("{day}, < 1 LOGON RESET=Y, < 2 RESEND FROM=3", "", [:reset_unsettled])
+  expect_recovery("{day}, < 1 LOGON RESET=Y, < 2 RESEND FROM=3", "", [:held(:reset_unsettled)])
   expect_recovery("> 1 LOGON, > 1 LOGON RESET=Y, < 1 LOGON, > 2 NOTICE, < 2 RESEND FROM=2", "", [
-    :reset_unsettled,
+    :held(:reset_unsettled),
   ])
 }
 
@@ -54,7 +54,7 @@ test "a new count may have begun on a torn line, before the gateway's logon show
     "> 1 LOGON, < 1 LOGON, > 2 DECLARATION REF=MON, > ?, {each("> ?", "> 2 HEARTBEAT")}, "
       + "< 1 LOGON RESET=Y, > 3 HEARTBEAT, < 3 RESEND FROM=2",
     "",
-    [:reset_unsettled],
+    [:held(:reset_unsettled)],
   )
 }
 
@@ -63,7 +63,7 @@ test "each of a proposer's damaged lines is allowed one number, and no more" {
   expect_recovery("{proposed}, > 7 HEARTBEAT", "> 6 dup GAPFILL TO=6")
 
   reached = "{proposed}, > ?, > 7 HEARTBEAT"
-  expect_recovery("{reached}{each("", ", > 20 LOGON")}", "", [:reset_unsettled])
+  expect_recovery("{reached}{each("", ", > 20 LOGON")}", "", [:held(:reset_unsettled)])
   expect_recovery("{reached}, > 1 LOGON RESET=Y, < 1 LOGON RESET=Y", "")
 }
 
@@ -72,7 +72,7 @@ test "a side that proposes again may go back to its first new count" {
     "> 1 LOGON, > 2 DECLARATION REF=MON, > 1 LOGON RESET=Y, {each("> ?", "> 2 HEARTBEAT")}, "
       + "> 1 LOGON RESET=Y, > 3 HEARTBEAT, < 1 RESEND FROM=2",
     "",
-    [:reset_unsettled],
+    [:held(:reset_unsettled)],
   )
 }
 
@@ -81,7 +81,7 @@ test "nothing is resent across a reset whose two logons are on one line" {
   logons = journal_of("> 1 LOGON RESET=Y").trim() + journal_of("< 1 LOGON RESET=Y")
   tuesday = journal_of("> 2 DECLARATION REF=TUE, > 3 HEARTBEAT, < 2 RESEND FROM=2")
   expect resolve.resolve(monday + logons + tuesday).recovery
-    == Recovery { undone: [:reset_unsettled] }
+    == Recovery { undone: [:held(:reset_unsettled)] }
 }
 
 type DayLength = Int where 1 <= it <= 6
@@ -139,7 +139,7 @@ test "however a reset's logons are damaged, nothing from before it is resent" (
 
 test "old numbers from both sides hold up everything, even if nothing was asked for" {
   rest = each("", ", < 3 HEARTBEAT", ", > 7 LOGON, < 2 LOGON, < 3 RESEND FROM=1")
-  expect_recovery("{day}, > 6 HEARTBEAT, < 1 HEARTBEAT{rest}", "", [:counting_afresh])
+  expect_recovery("{day}, > 6 HEARTBEAT, < 1 HEARTBEAT{rest}", "", [:held(:counting_afresh)])
 }
 
 test "a proposed reset, a duplicate or a damaged line isn't the other side's old number" {
@@ -152,8 +152,8 @@ test "a proposed reset, a duplicate or a damaged line isn't the other side's old
 
 test "an unsettled reset is the only reason given, while it lasts" {
   proposed = "{day}, > 6 HEARTBEAT, < 1 HEARTBEAT, > 1 LOGON RESET=Y"
-  expect_recovery(proposed, "", [:reset_unsettled])
-  expect_recovery("{proposed}, > 7 HEARTBEAT", "", [:counting_afresh])
+  expect_recovery(proposed, "", [:held(:reset_unsettled)])
+  expect_recovery("{proposed}, > 7 HEARTBEAT", "", [:held(:counting_afresh)])
 }
 
 test "an old number that crosses a reset stays in the old series" {

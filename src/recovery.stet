@@ -1,6 +1,7 @@
 // What the warehouse should send next, to bring both sides back into step.
 import ./counter { Counter, Highest }
 import ./filings { Refusal }
+import ./holds { Hold }
 import ./journal { Entry }
 import ./meaning
 import ./message { Message, Number }
@@ -20,8 +21,7 @@ pub type Undone =
   | unanswered(Span)
   | not_requested(Span, Obstacle)
   | not_refiled(reference: Text, Refusal)
-  | reset_unsettled
-  | counting_afresh
+  | held(Hold)
 
 pub data Recovery { messages: List<Message> = [], undone: List<Undone> = [] }
 
@@ -78,10 +78,8 @@ pub spec fn Recovery.is_without_filings(self) -> Bool {
 pub fn plan(series: Series) -> Recovery {
   claim every written in result.messages { is_safe(written, series.sent) }
   claim result.is_without_filings()
-  claim if not series.resetting.is_empty() {
-    result.messages == [] and result.undone == [:reset_unsettled]
-  } else if series.may_be_counting_afresh() {
-    result.messages == [] and result.undone == [:counting_afresh]
+  claim if series.watch.hold() is some(hold) {
+    result.messages == [] and result.undone == [:held(hold)]
   } else {
     result.accounts_for_requests(series)
   }
@@ -92,9 +90,7 @@ pub fn plan(series: Series) -> Recovery {
     }
   }
 
-  // A side may be counting from 1 again, and then an old number would mean another message to it.
-  if not series.resetting.is_empty() { return Recovery { undone: [:reset_unsettled] } }
-  if series.may_be_counting_afresh() { return Recovery { undone: [:counting_afresh] } }
+  if series.watch.hold() is some(hold) { return Recovery { undone: [:held(hold)] } }
 
   var recovery = answer_requests(series)
   recovery.request_gaps(series)

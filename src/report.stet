@@ -73,8 +73,9 @@ fn undone_line(undone: Undone) -> Text {
     :not_requested(span, obstacle) =>
       "can't ask for the gateway's {span.describe()}: {obstacle.reason}"
     :not_refiled(reference, refusal) => "can't file {reference} again: {refusal.describe()}"
-    :reset_unsettled => "nothing is safe to send until the proposed reset is agreed or given up"
-    :counting_afresh =>
+    :held(:reset_unsettled) =>
+      "nothing is safe to send until the proposed reset is agreed or given up"
+    :held(:counting_afresh) =>
       "nothing is safe to send, since both sides have used old numbers and may be counting afresh"
   }
 }

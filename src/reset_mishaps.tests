@@ -135,7 +135,7 @@ fn without_resets(steps: [Step]) -> List<Step> {
 
 fn expect_held(link: Link) {
   recovery = link.resolved().recovery
-  expect recovery.messages == [] and recovery.undone == [:reset_unsettled]
+  expect recovery.messages == [] and recovery.undone == [:held(:reset_unsettled)]
 }
 
 test "nothing is written while a proposer counts on unanswered, whichever lines are torn" (

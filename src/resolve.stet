@@ -63,7 +63,7 @@ pub fn resolve(
   claim every line in result.declarations { rules.follows_customs(line, papers, confirmed) }
 
   shared_types = Frozen.of(named_types)
-  var current = Series.new(1, shared_types), paperwork = List<Paper>()
+  var current = Series.new(1, [], shared_types), paperwork = List<Paper>()
   var listings = List<Listing>(), faults = List<Fault>()
   for index, entries in take reset_pairing.split(journal.parse(text)) {
     invariant index == 0 or (current.ordinal == index and current.reflects(all[index - 1]))
@@ -116,10 +116,11 @@ fn follow_series(
   claim identical(result.sent.named_types, named_types)
   claim paperwork == old paperwork + meaning.paperwork(old entries, ordinal)
 
-  var series = Series.new(ordinal, named_types)
+  var series = Series.new(ordinal, entries, named_types)
   for at, entry in take entries {
     // The series always has what the entries so far mean, which is what the rules rest on.
     invariant series.reflects((old entries)[..at])
+    invariant series.watch.is_for(old entries)
     invariant identical(series.sent.named_types, named_types)
     invariant paperwork == old paperwork + meaning.paperwork((old entries)[..at], ordinal)
 

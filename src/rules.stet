@@ -66,12 +66,12 @@ spec fn can_be_answered(entries: [Entry], number: Int, named_types: Set<Text>) -
 // it can't be answered, and no other is answered.
 pub spec fn answers_requests(recovery: Recovery, entries: [Entry], named_types: Set<Text>) -> Bool {
   if meaning.is_resetting(entries, :warehouse) or meaning.is_resetting(entries, :gateway) {
-    return recovery.messages == [] and recovery.undone == [:reset_unsettled]
+    return recovery.messages == [] and recovery.undone == [:held(:reset_unsettled)]
   }
 
   if meaning.has_used_old_number(entries, :warehouse)
       and meaning.has_used_old_number(entries, :gateway) {
-    return recovery.messages == [] and recovery.undone == [:counting_afresh]
+    return recovery.messages == [] and recovery.undone == [:held(:counting_afresh)]
   }
 
   every number: Number {
@@ -217,11 +217,9 @@ pub spec fn refuses(undone: [Undone], reference: Text) -> Bool {
 
 // Rule 10. Each named reference is either filed or left undone, unless nothing is safe to send.
 pub spec fn accounts_for_the_named(recovery: Recovery, named: Set<Text>) -> Bool {
-  recovery.undone == [:reset_unsettled]
-    or recovery.undone == [:counting_afresh]
-    or every reference in named {
-      files(recovery.messages, reference) != refuses(recovery.undone, reference)
-    }
+  recovery.undone is [:held(_)] or every reference in named {
+    files(recovery.messages, reference) != refuses(recovery.undone, reference)
+  }
 }
 
 // Nobody has said that customs has this declaration.

@@ -1,15 +1,17 @@
 // Both sides' numbering between two agreed resets. Reconnecting doesn't end a series.
 import ./counter { Counter, Highest, Verdict }
 import ./faults { Fault, Problem }
+import ./holds { Watch }
 import ./journal { Entry, Side }
 import ./meaning
-import ./message { Message, Number, max_number }
+import ./message { Message, Number }
 import ./numbers { NumberSet, Span }
 
 pub type Series {
   pub readonly ordinal: Int,  // The first series is 1.
   pub readonly sent: Counter,
   pub readonly received: Counter,
+  pub readonly watch: Watch,
   // The warehouse's numbers that the gateway has asked for, and that haven't been sent since.
   pub readonly wanted: NumberSet = NumberSet.new(),
   // The warehouse's numbers that a gap filler has skipped since they were last asked for.
@@ -18,19 +20,6 @@ pub type Series {
   pub readonly requested: NumberSet = NumberSet.new(),
   // The numbers that the warehouse's own requests were sent under.
   own_requests: NumberSet = NumberSet.new(),
-  // Whether its first entry is a reset's logon, once it has one.
-  opens_with_reset: Bool? = none,
-  // The sides that may have begun a reset that wasn't agreed, and haven't gone back to their old
-  // count.
-  pub readonly resetting: Set<Side> = Set(),
-  // Those of them whose new count may have caught up with the old, so that they can't be seen to go
-  // back.
-  caught_up: Set<Side> = Set(),
-  // How far each side may have counted afresh since its last fresh number. Any damaged line starts
-  // this count, since it may turn out to have been a reset's logon.
-  new_counts: [Highest; 2] = [0, 0],
-  // The sides that have sent an old number with no duplicate mark, other than to propose a reset.
-  used_old_number: Set<Side> = Set(),
   // Whether the warehouse may have used a higher number than the journal shows.
   pub readonly is_count_in_doubt: Bool = false,
   pub readonly is_logged_out: Bool = false,
@@ -52,38 +41,32 @@ pub spec fn Series.reflects(self, entries: [Entry]) -> Bool {
   @sent.reflects(entries, :warehouse)
     and @received.reflects(entries, :gateway)
     and (every number: Number { @wanted.holds(number) == meaning.is_wanted(entries, number) })
-    and @opens_with_reset == entries.first().map(first => meaning.is_reset_logon(first))
-    and (every side: Side { @resetting.has(side) == meaning.is_resetting(entries, side) })
-    and (every side: Side { @caught_up.has(side) == meaning.has_caught_up(entries, side) })
-    and (every side: Side { @new_counts[Int(side)] == meaning.new_count(entries, side) })
-    and (every side: Side {
-      @used_old_number.has(side) == meaning.has_used_old_number(entries, side)
-    })
+    and @watch.reflects(entries)
     and (@is_count_in_doubt or not meaning.ends_in_damage(entries))
     and reports_refusals(@faults, entries)
 }
 
-pub fn Series.new(ordinal: Int, named_types: Frozen<Set<Text>>) -> Series {
+// It's ready to follow these entries, but hasn't followed any yet.
+pub fn Series.new(ordinal: Int, entries: [Entry], named_types: Frozen<Set<Text>>) -> Series {
   claim result.ordinal == ordinal and result.reflects([])
 
-  Series { ordinal, sent: Counter.new(named_types), received: Counter.new(named_types) }
-}
-
-pub fn Series.may_be_counting_afresh(self) -> Bool {
-  @used_old_number.has(:warehouse) and @used_old_number.has(:gateway)
+  Series {
+    ordinal,
+    sent: Counter.new(named_types),
+    received: Counter.new(named_types),
+    watch: Watch.new(entries),
+  }
 }
 
 // `earlier` is the entries that it has followed so far.
 pub fn Series.follow(edit self, entry: Entry, earlier: ProofOnly<List<Entry>>) -> Verdict {
-  proved require @reflects(earlier)
+  proved require @reflects(earlier), @watch.is_for(earlier + [entry])
   claim @ordinal == old @ordinal
   claim identical(@sent.named_types, (old @sent).named_types)
+  claim every entries: List<Entry> { @watch.is_for(entries) == (old @watch).is_for(entries) }
   claim @reflects(earlier + [entry]) and result.is_right(earlier, entry)
 
-  if @opens_with_reset is none { @opens_with_reset = entry.is_reset() }
-  prove @opens_with_reset == meaning.is_reset_logon(earlier.first() else entry)
-  prove @new_counts[0] == meaning.new_count(earlier, :warehouse)
-  prove @new_counts[1] == meaning.new_count(earlier, :gateway)
+  @watch.follow(entry, @sent, @received, earlier)
   verdict = match entry.reading {
     :intact(message) => @follow_message(entry.line, entry.sender, message, earlier)
     :damaged(damage) => @follow_damage(entry, :damaged(damage))
@@ -95,11 +78,6 @@ pub fn Series.follow(edit self, entry: Entry, earlier: ProofOnly<List<Entry>>) -
   spec entries = earlier + [entry]
   prove @sent.reflects(entries, :warehouse) and @received.reflects(entries, :gateway)
   prove verdict.is_right(earlier, entry)
-  prove @new_counts[0] == meaning.new_count(entries, :warehouse) by { cases entry.sender }
-  prove @new_counts[1] == meaning.new_count(entries, :gateway) by { cases entry.sender }
-  prove every side: Side { @new_counts[Int(side)] == meaning.new_count(entries, side) }
-  prove every side: Side { @caught_up.has(side) == meaning.has_caught_up(entries, side) }
-  prove every side: Side { @resetting.has(side) == meaning.is_resetting(entries, side) }
   verdict
 }
 
@@ -111,17 +89,10 @@ fn Series.report(edit self, line: Int, take problem: Problem) {
 fn Series.forget_requests(edit self) { @requested = NumberSet.new() }
 
 fn Series.follow_damage(edit self, entry: Entry, problem: Problem) -> Verdict {
-  edit new_count = @new_counts[Int(entry.sender)]
-  new_count = min(new_count + 1, max_number)
   match entry.sender {
     :warehouse => {
       @sent.count_damage()
       @is_count_in_doubt = true
-
-      // The line may have been the warehouse's half of a reset.
-      if entry.hidden_logons is :one | :both or @resetting.has(:gateway) {
-        @resetting.add(:warehouse)
-      }
     }
     :gateway => @received.count_damage()
   }
@@ -153,10 +124,7 @@ fn Series.follow_message(
 
   edit counter = if sender is :warehouse { @sent } else { @received }
   verdict = counter.count(message, earlier)
-  if verdict is :refused(problem) {
-    if not message.is_duplicate { @follow_old_number(sender, message) }
-    return @refuse(line, problem)
-  }
+  if verdict is :refused(problem) { return @refuse(line, problem) }
 
   span = numbers.covered_by(message)
   if message.kind is :gap_filler(_) and counter.first_business_in(span) is some(number) {
@@ -184,41 +152,8 @@ fn Series.follow_message(
   verdict
 }
 
-fn Series.follow_proposal(edit self, sender: Side) {
-  edit new_count = @new_counts[Int(sender)]
-  new_count = if @resetting.has(sender) { max(new_count, 1) } else { 1 }
-  @resetting.add(sender)
-
-  // The gateway may be agreeing to a proposal whose line is damaged.
-  if @sent.reach > @sent.highest { @resetting.add(:warehouse) }
-}
-
-fn Series.follow_old_number(edit self, sender: Side, message: Message) {
-  if message.kind is :reset { return @follow_proposal(sender) }
-
-  @used_old_number.add(sender)
-  highest = if sender is :warehouse { @sent.highest } else { @received.highest }
-  if @resetting.has(sender) and 1 < message.number == highest { @caught_up.add(sender) }
-
-  edit new_count = @new_counts[Int(sender)]
-  if new_count > 0 or @resetting.has(sender) { new_count = max(new_count, message.last_number()) }
-}
-
-// It's a return to the old count, unless the new one could have reached it.
-fn Series.follow_fresh_number(edit self, sender: Side, number: Number) {
-  if @resetting.has(sender) and number <= @new_counts[Int(sender)] + 1 { @caught_up.add(sender) }
-  if not @caught_up.has(sender) { _ = @resetting.swap_remove(sender) }
-  @new_counts[Int(sender)] = 0
-}
-
 // Unlike a duplicate, a message with a fresh number shows how things stand now.
 fn Series.follow_link(edit self, sender: Side, message: Message) {
-  if message.kind is :reset and @opens_with_reset == false {
-    @follow_proposal(sender)
-  } else {
-    @follow_fresh_number(sender, message.number)
-  }
-
   if sender is :warehouse { @is_count_in_doubt = false }
   if message.kind is :logon | :reset | :logout {
     @is_logged_out = message.kind is :logout

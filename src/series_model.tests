@@ -193,7 +193,7 @@ fn compare(lines: [Line], named_types: [Text]) {
     == wrong_skips(lines, refused, named_types)
 
   may_be_afresh = old_lines.any(line => line.is_sent) and old_lines.any(line => not line.is_sent)
-  expect result.recovery.undone.has(:counting_afresh) == may_be_afresh
+  expect result.recovery.undone.has(:held(:counting_afresh)) == may_be_afresh
   if may_be_afresh {
     expect result.recovery.messages == [] and result.recovery.undone.size == 1
   }
