@@ -34,19 +34,13 @@ table Outcome     | exit_code: u8 {
   output_lost     | 3
 }
 
-fn stop(outcome: Outcome, error: io.Error) -> u8 {
-  io.report(outcome.exit_code, "resend-resolver: {error}")
-}
-
-fn refuse(reason: LogLine) -> u8 { cli.report(cli.invalid("resend-resolver", reason)) }
-
-// A journal that's piped in can't be traced to its file, so this goes by what the file holds.
-fn would_lose_data(out: cli.File) -> Bool {
-  // These are written as streams, even if they've been redirected to a file.
-  if out.text() is "/dev/stdout" | "/dev/fd/1" | "/dev/stderr" | "/dev/fd/2" { return false }
-
-  stat = io.stat(out.path()) else return false
-  stat.kind is :file and journal.is_more_than_recovery(io.read(out.path()))
+// Why the files on the command line can't be used as they're given.
+table Misuse      | reason: LogLine {
+  out_is_journal  | "--out is the journal"
+  out_is_list     | "--out is the --confirmed list"
+  out_has_data    | "--out holds a journal or a new filing, or other data that would be lost"
+  list_is_journal | "--confirmed is the journal"
+  list_in_utf16   | "--confirmed is in UTF-16, so save it as UTF-8"
 }
 
 fn main() -> u8 {
@@ -69,51 +63,16 @@ fn main() -> u8 {
   }
 
   options = cli.read<Options>("resend-resolver") catch e { return cli.report(e) }
-  if options.out is some(out) {
-    is_journal = io.is_same_file(out.path(), options.journal.path()) catch e {
-      return stop(:cannot_start, e)
-    }
-
-    if is_journal { return refuse("--out is the journal") }
-    for at, list in options.confirmed {
-      invariant every done in options.confirmed[..at] {
-        any io.is_same_file(checked, source) returned is_same {
-          not is_same and out.path() == checked and done.path() == source
-        }
-      }
-
-      is_list = io.is_same_file(out.path(), list.path()) catch e { return stop(:cannot_start, e) }
-      if is_list { return refuse("--out is the --confirmed list") }
-    }
-
-    is_occupied = would_lose_data(out) catch e { return stop(:cannot_start, e) }
-    if is_occupied {
-      return refuse("--out holds a journal or a new filing, or other data that would be lost")
+  (confirmed, text) = {
+    if options.out is some(out) { guard_out(out, options) }
+    (read_confirmed(options), io.reader(options.journal.path()).read_all())
+  } catch e {
+    return match e {
+      Misuse(misuse) => cli.report(cli.invalid("resend-resolver", misuse.reason))
+      io.Error(error) => stop(:cannot_start, error)
     }
   }
 
-  var confirmed = Set<Text>(), lists_read = Set<(Int, Int)>()
-  for list in options.confirmed {
-    is_journal = io.is_same_file(list.path(), options.journal.path()) catch e {
-      return stop(:cannot_start, e)
-    }
-
-    if is_journal { return refuse("--confirmed is the journal") }
-
-    // Opening a named pipe for a second time would wait forever.
-    found = io.stat(list.path()) catch e { return stop(:cannot_start, e) }
-    if found is some(stat) and not lists_read.add((stat.device, stat.inode)) { continue }
-
-    listed = io.reader(list.path()).read_all() catch e { return stop(:cannot_start, e) }
-    references = customs.references_in(listed) catch _ {
-      return refuse("--confirmed is in UTF-16, so save it as UTF-8")
-    }
-
-    // The first list may be large, so it isn't copied.
-    if confirmed.is_empty() { confirmed = references } else { confirmed.add_all(references) }
-  }
-
-  text = io.reader(options.journal.path()).read_all() catch e { return stop(:cannot_start, e) }
   resolution =
     resolve.resolve(text, confirmed, Set.of(options.refile), Set.of(options.housekeeping))
   if options.out is some(out) {
@@ -126,4 +85,54 @@ fn main() -> u8 {
 
   outcome: Outcome = if resolution.needs_attention() { :needs_attention } else { :clean }
   outcome.exit_code
+}
+
+fn stop(outcome: Outcome, error: io.Error) -> u8 {
+  io.report(outcome.exit_code, "resend-resolver: {error}")
+}
+
+// Fails if saving to `out` would replace an input, or anything else that has to be kept.
+fn guard_out(out: cli.File, options: Options) {
+  if io.is_same_file(out.path(), options.journal.path()) { fail Misuse.out_is_journal }
+  for at, list in options.confirmed {
+    invariant every done in options.confirmed[..at] {
+      any io.is_same_file(checked, source) returned is_same {
+        not is_same and out.path() == checked and done.path() == source
+      }
+    }
+
+    if io.is_same_file(out.path(), list.path()) { fail Misuse.out_is_list }
+  }
+
+  if would_lose_data(out) { fail Misuse.out_has_data }
+}
+
+// True if `out` is a file with anything but recovery messages and blank lines in it. Going by its
+// contents protects any file, even one that's piped in or isn't an input at all.
+fn would_lose_data(out: cli.File) -> Bool {
+  // These are written as streams, even if they've been redirected to a file.
+  if out.text() is "/dev/stdout" | "/dev/fd/1" | "/dev/stderr" | "/dev/fd/2" { return false }
+
+  stat = io.stat(out.path()) else return false
+  stat.kind is :file and journal.is_more_than_recovery(io.read(out.path()))
+}
+
+// The references on all of customs' lists.
+fn read_confirmed(options: Options) -> Set<Text> {
+  var confirmed = Set<Text>(), lists_read = Set<(Int, Int)>()
+  for list in options.confirmed {
+    if io.is_same_file(list.path(), options.journal.path()) { fail Misuse.list_is_journal }
+
+    // Opening a named pipe for a second time would wait forever.
+    found = io.stat(list.path())
+    if found is some(stat) and not lists_read.add((stat.device, stat.inode)) { continue }
+
+    listed = io.reader(list.path()).read_all()
+    references = customs.references_in(listed) catch _ { fail Misuse.list_in_utf16 }
+
+    // The first list may be large, so it isn't copied.
+    if confirmed.is_empty() { confirmed = references } else { confirmed.add_all(references) }
+  }
+
+  confirmed
 }
