@@ -62,18 +62,18 @@ pub type Register {
   // The series of each acknowledgement for which no declaration had been recorded.
   unmatched: Map<Text, Int> = Map(),
   pub readonly faults: List<Fault> = [],
-  // The declarations and acknowledgements that it has noted.
-  pub readonly papers: ProofOnly<List<Message>> = proof_only([]),
+  // The message of each paper that it has noted, in order.
+  pub readonly history: ProofOnly<List<Message>> = proof_only([]),
 }
   // It has every declaration, under its reference, and no others.
-  claim @by_contents.size == meaning.count_declarations(@papers)
-  claim every sent in @papers {
+  claim @by_contents.size == meaning.count_declarations(@history)
+  claim every sent in @history {
     if sent.kind is :declaration(reference) {
       @by_contents.get(sent.contents) is some(declaration) and declaration.reference == reference
     }
   }
   claim every contents, declaration in @by_contents {
-    any sent in @papers {
+    any sent in @history {
       sent.contents == contents and sent.kind == :declaration(declaration.reference)
     }
   }
@@ -86,7 +86,7 @@ pub type Register {
       :one(contents) =>
         @by_contents.get(contents) is some(declaration) and declaration.reference == reference
       :several => every contents: Text {
-        any sent in @papers {
+        any sent in @history {
           sent.kind == :declaration(reference) and sent.contents != contents
         }
       }
@@ -95,9 +95,9 @@ pub type Register {
   // What it takes as acknowledged is what the gateway acknowledged.
   claim every contents, declaration in @by_contents {
     if declaration.is_acknowledged {
-      meaning.may_be_acknowledged(@papers, declaration.reference, contents)
+      meaning.may_be_acknowledged(@history, declaration.reference, contents)
     } else {
-      not meaning.is_acknowledged(@papers, declaration.reference, contents)
+      not meaning.is_acknowledged(@history, declaration.reference, contents)
     }
   }
   claim every contents, one in @by_contents {
@@ -108,9 +108,9 @@ pub type Register {
     }
   }
   claim every reference, _ in @unmatched {
-    any at, paper in @papers {
-      paper.kind == :acknowledgement(reference)
-        and every sent in @papers[..at] { sent.kind != :declaration(reference) }
+    any at, received in @history {
+      received.kind == :acknowledgement(reference)
+        and every sent in @history[..at] { sent.kind != :declaration(reference) }
     }
   }
 
@@ -121,7 +121,7 @@ pub fn Register.new(take papers: List<Paper>) -> Register {
     paper.message.kind is :declaration(_) | :acknowledgement(_)
   }
 
-  claim result.papers == meaning.in_journal_order(old papers)
+  claim result.history == meaning.in_journal_order(old papers)
 
   papers.sort_by(paper => paper.line)
   spec all = papers
@@ -133,27 +133,30 @@ pub fn Register.new(take papers: List<Paper>) -> Register {
   )
   var register = Register {}
   for at, paper in take papers {
-    invariant register.papers == all[..at].map(done => done.message)
+    invariant register.history == all[..at].map(done => done.message)
 
-    if paper.message.kind is :declaration(_) {
-      register.note_sent(paper.line, paper.series, paper.message, paper.is_news)
-    } else {
-      register.note_received(paper.series, paper.message)
+    match paper.message.kind {
+      :declaration(reference) => register.note_declaration(paper, reference)
+      :acknowledgement(reference) => register.note_acknowledgement(paper, reference)
+      else => {
+        prove false  // There's no other kind of paper.
+      }
     }
   }
 
   register
 }
 
-fn Register.note_sent(edit self, line: Int, series: Int, sent: Message, is_news: Bool) {
-  claim @papers == if sent.kind is :declaration(_) { old @papers + [sent] } else { old @papers }
+fn Register.note_declaration(edit self, paper: Paper, reference: Text) {
+  proved require paper.message.kind == :declaration(reference)
+  claim @history == old @history + [paper.message]
 
-  :declaration(reference) = sent.kind else return
-  @papers = proof_only(@papers + [sent])
+  sent = paper.message
+  @history = proof_only(@history + [sent])
   if not @by_contents.has(sent.contents) {
     is_reused = @by_reference.has(reference)
     if is_reused {
-      @faults.push(Fault { line, problem: :reused_reference(reference) })
+      @faults.push(Fault { line: paper.line, problem: :reused_reference(reference) })
     }
 
     @by_reference[reference] = if is_reused { :several } else { :one(sent.contents) }
@@ -163,37 +166,36 @@ fn Register.note_sent(edit self, line: Int, series: Int, sent: Message, is_news:
     if is_acknowledged { _ = @unmatched.swap_remove(reference) }
     @by_contents[sent.contents] = Declaration {
       reference,
-      series,
+      series: paper.series,
       number: sent.number,
       is_acknowledged,
     }
   }
 
-  if is_news {
+  if paper.is_news {
     edit declaration = @by_contents[sent.contents]
-    if declaration.series != series { declaration.held_under.clear() }
-    declaration.series = series
+    if declaration.series != paper.series { declaration.held_under.clear() }
+    declaration.series = paper.series
     declaration.number = sent.number
     declaration.held_under.push(sent.number)
   }
 }
 
-fn Register.note_received(edit self, series: Int, received: Message) {
-  claim @papers
-    == if received.kind is :acknowledgement(_) { old @papers + [received] } else { old @papers }
+fn Register.note_acknowledgement(edit self, paper: Paper, reference: Text) {
+  proved require paper.message.kind == :acknowledgement(reference)
+  claim @history == old @history + [paper.message]
 
-  :acknowledgement(reference) = received.kind else return
-  @papers = proof_only(@papers + [received])
+  @history = proof_only(@history + [paper.message])
   match @by_reference.get(reference) {
     some(:one(contents)) => @by_contents[contents].is_acknowledged = true
     some(:several) => {}
-    none => @unmatched[reference] = series
+    none => @unmatched[reference] = paper.series
   }
 }
 
 // Returns none unless exactly one declaration has the reference.
 pub fn Register.sole_contents(self, reference: Text) -> Text? {
-  claim if result is some(contents) { meaning.is_sole(@papers, reference, contents) }
+  claim if result is some(contents) { meaning.is_sole(@history, reference, contents) }
 
   if @by_reference.get(reference) is some(:one(contents)) { contents } else { none }
 }
@@ -228,11 +230,11 @@ fn Register.listing(
 }
 
 pub fn Register.list(self, current: Series, confirmed: Set<Text>) -> List<Listing> {
-  claim rules.lists_every_declaration(result, @papers)
-  claim rules.invents_no_acknowledgement(result, @papers)
+  claim rules.lists_every_declaration(result, @history)
+  claim rules.invents_no_acknowledgement(result, @history)
   claim rules.acknowledges_each_reference_once(result)
   claim every line in result {
-    rules.follows_customs(line, @papers, confirmed) and line.refiled_as is none
+    rules.follows_customs(line, @history, confirmed) and line.refiled_as is none
   }
 
   recorded = @by_contents.map((_, declaration) => @listing(declaration, current, confirmed))

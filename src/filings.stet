@@ -59,7 +59,7 @@ pub fn file_again(
   proved require if series.watch.hold() is some(hold) { recovery.undone == [:held(hold)] }
 
   // Rule 10.
-  claim rules.files_only_the_named(recovery.messages, list, register.papers, named)
+  claim rules.files_only_the_named(recovery.messages, list, register.history, named)
   claim rules.files_each_once(recovery.messages)
   claim rules.accounts_for_the_named(recovery, named)
 
@@ -85,7 +85,7 @@ fn add_filings(
   edit recovery: Recovery,
 ) -> Map<Text, Refusal> {
   proved require recovery.is_without_filings(), every line in list { line.refiled_as is none }
-  claim rules.files_only_the_named(recovery.messages, list, register.papers, named)
+  claim rules.files_only_the_named(recovery.messages, list, register.history, named)
   claim rules.files_each_once(recovery.messages)
   claim every reference in named {
     result.has(reference) != rules.files(recovery.messages, reference)
@@ -106,7 +106,7 @@ fn add_filings(
   var unfiled = Map<Text, Refusal>()
   for reference in named { unfiled[reference] = :no_intact_copy }
   for at, edit line in list {
-    invariant rules.files_only_the_named(recovery.messages, list, register.papers, named)
+    invariant rules.files_only_the_named(recovery.messages, list, register.history, named)
     invariant rules.files_each_once(recovery.messages)
     invariant every reference: Text {
       unfiled.has(reference)
@@ -163,7 +163,7 @@ fn new_filing(
       and result.kind == :declaration(reference)
       and not result.is_duplicate
       and result.number > highest
-      and meaning.is_sole(register.papers, reference, result.contents)
+      and meaning.is_sole(register.history, reference, result.contents)
   }
 
   contents = register.sole_contents(reference) else fail Refusal.shared_reference

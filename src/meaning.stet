@@ -255,40 +255,41 @@ pub spec fn all_paperwork(all: [List<Entry>]) -> [Paper] {
   all_paperwork(all[..all.size - 1]) + paperwork(entries, all.size)
 }
 
+// Where a function takes a `history`, it's this list of the papers' messages.
 pub spec fn in_journal_order(papers: [Paper]) -> [Message] {
   opaque
   papers.sorted_by(paper => paper.line).map(paper => paper.message)
 }
 
-// `paper` is an acknowledgement that can only mean the declaration with these contents, since no
+// `received` is an acknowledgement that can only mean the declaration with these contents, since no
 // other had been sent under its reference.
 pub spec fn acknowledges(
-  paper: Message,
+  received: Message,
   earlier: [Message],
   reference: Text,
   contents: Text,
 ) -> Bool {
-  paper.kind == :acknowledgement(reference) and every sent in earlier {
+  received.kind == :acknowledgement(reference) and every sent in earlier {
     if sent.kind == :declaration(reference) { sent.contents == contents }
   }
 }
 
-pub spec fn may_be_acknowledged(papers: [Message], reference: Text, contents: Text) -> Bool {
-  any at, paper in papers { acknowledges(paper, papers[..at], reference, contents) }
+pub spec fn may_be_acknowledged(history: [Message], reference: Text, contents: Text) -> Bool {
+  any at, received in history { acknowledges(received, history[..at], reference, contents) }
 }
 
 // The acknowledgement came after the declaration, too.
-pub spec fn is_acknowledged(papers: [Message], reference: Text, contents: Text) -> Bool {
-  any at, paper in papers {
-    acknowledges(paper, papers[..at], reference, contents)
-      and any sent in papers[..at] { sent.kind == :declaration(reference) }
+pub spec fn is_acknowledged(history: [Message], reference: Text, contents: Text) -> Bool {
+  any at, received in history {
+    acknowledges(received, history[..at], reference, contents)
+      and any sent in history[..at] { sent.kind == :declaration(reference) }
   }
 }
 
 // Declarations with the same contents count as one.
-pub spec fn count_declarations(papers: [Message]) -> Int {
-  last = papers.last() else return 0
-  earlier = papers[..papers.size - 1]
+pub spec fn count_declarations(history: [Message]) -> Int {
+  last = history.last() else return 0
+  earlier = history[..history.size - 1]
   is_first = last.kind is :declaration(_) and every sent in earlier {
     sent.kind is not :declaration(_) or sent.contents != last.contents
   }
@@ -297,11 +298,11 @@ pub spec fn count_declarations(papers: [Message]) -> Int {
 }
 
 // A declaration with these contents was sent under the reference, and no other was.
-pub spec fn is_sole(papers: [Message], reference: Text, contents: Text) -> Bool {
-  (any sent in papers {
+pub spec fn is_sole(history: [Message], reference: Text, contents: Text) -> Bool {
+  (any sent in history {
     sent.kind == :declaration(reference) and sent.contents == contents
   })
-    and every sent in papers {
+    and every sent in history {
       if sent.kind == :declaration(reference) { sent.contents == contents }
     }
 }

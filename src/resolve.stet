@@ -47,20 +47,20 @@ pub fn resolve(
     and result.received == meaning.highest(in_force, :gateway)
 
   // Rule 6.
-  spec papers = meaning.in_journal_order(meaning.all_paperwork(all))
-  claim rules.lists_every_declaration(result.declarations, papers)
-  claim rules.invents_no_acknowledgement(result.declarations, papers)
+  spec history = meaning.in_journal_order(meaning.all_paperwork(all))
+  claim rules.lists_every_declaration(result.declarations, history)
+  claim rules.invents_no_acknowledgement(result.declarations, history)
   claim rules.acknowledges_each_reference_once(result.declarations)
   claim every index, entries in all {
     rules.lists_what_was_lost(result.declarations, entries, index + 1)
   }
 
   // Rules 10 and 11. `filings.file_again` claims that it changes no other message.
-  claim rules.files_only_the_named(result.recovery.messages, result.declarations, papers, named)
+  claim rules.files_only_the_named(result.recovery.messages, result.declarations, history, named)
   claim rules.files_each_once(result.recovery.messages)
-  claim rules.files_nothing_twice(result.recovery.messages, papers, confirmed)
+  claim rules.files_nothing_twice(result.recovery.messages, history, confirmed)
   claim rules.accounts_for_the_named(result.recovery, named)
-  claim every line in result.declarations { rules.follows_customs(line, papers, confirmed) }
+  claim every line in result.declarations { rules.follows_customs(line, history, confirmed) }
 
   shared_types = Frozen.of(named_types)
   var current = Series.new(1, [], shared_types), paperwork = List<Paper>()
@@ -80,11 +80,11 @@ pub fn resolve(
   }
 
   register = Register.new(paperwork)
-  prove register.papers == papers
+  prove register.history == history
   listings.append(register.list(current, confirmed))
   listings.sort_by(listing => Int(listing.standing.status))
-  prove rules.lists_every_declaration(listings, papers)
-  prove every line in listings { rules.follows_customs(line, papers, confirmed) }
+  prove rules.lists_every_declaration(listings, history)
+  prove every line in listings { rules.follows_customs(line, history, confirmed) }
   prove every at, entries in all { rules.lists_what_was_lost(listings, entries, at + 1) }
   faults.extend(register.faults)
   faults.sort_by(fault => fault.line)
@@ -94,7 +94,7 @@ pub fn resolve(
   spec (listed, without_filings) = (listings, planned)
   filings.file_again(named, register, current, edit listings, edit planned)
   proof filings.requests_stay_answered(planned, without_filings, current)
-  proof filings.list_stays_true(listings, listed, papers)
+  proof filings.list_stays_true(listings, listed, history)
   Resolution {
     series: current.ordinal,
     sent: current.sent.highest,

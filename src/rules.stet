@@ -91,33 +91,33 @@ pub spec fn is_recorded(line: Listing) -> Bool {
 
 // The line has the declaration's reference, and says truly whether it's been acknowledged. Between
 // the two conditions is an acknowledgement that came before any intact copy.
-pub spec fn shows(line: Listing, sent: Message, papers: [Message]) -> Bool {
+pub spec fn shows(line: Listing, sent: Message, history: [Message]) -> Bool {
   sent.kind is :declaration(reference)
     and is_recorded(line)
     and line.reference == reference
     and if line.standing.status is :acknowledged {
-      meaning.may_be_acknowledged(papers, reference, sent.contents)
+      meaning.may_be_acknowledged(history, reference, sent.contents)
     } else {
-      not meaning.is_acknowledged(papers, reference, sent.contents)
+      not meaning.is_acknowledged(history, reference, sent.contents)
     }
 }
 
 // Rule 6. Each declaration has a line of its own.
-pub spec fn lists_every_declaration(list: [Listing], papers: [Message]) -> Bool {
-  list.count(line => is_recorded(line)) == meaning.count_declarations(papers)
-    and every sent in papers {
+pub spec fn lists_every_declaration(list: [Listing], history: [Message]) -> Bool {
+  list.count(line => is_recorded(line)) == meaning.count_declarations(history)
+    and every sent in history {
       if sent.kind is :declaration(_) {
-        any line in list { shows(line, sent, papers) }
+        any line in list { shows(line, sent, history) }
       }
     }
 }
 
 // Rule 6. No line says "acknowledged" without a believed acknowledgement of its reference.
-pub spec fn invents_no_acknowledgement(list: [Listing], papers: [Message]) -> Bool {
+pub spec fn invents_no_acknowledgement(list: [Listing], history: [Message]) -> Bool {
   every line in list {
     if line.standing.status is :acknowledged {
-      any paper in papers {
-        paper.kind is :acknowledgement(reference) and line.reference == reference
+      any received in history {
+        received.kind is :acknowledgement(reference) and line.reference == reference
       }
     }
   }
@@ -178,13 +178,13 @@ pub spec fn announces(line: Listing, filing: Message) -> Bool {
 pub spec fn files_only_the_named(
   messages: [Message],
   list: [Listing],
-  papers: [Message],
+  history: [Message],
   named: Set<Text>,
 ) -> Bool {
   (every written in messages {
     if written.kind is :declaration(reference) and not written.is_duplicate {
       named.has(reference)
-        and meaning.is_sole(papers, reference, written.contents)
+        and meaning.is_sole(history, reference, written.contents)
         and any line in list { announces(line, written) }
     }
   })
@@ -226,35 +226,35 @@ pub spec fn accounts_for_the_named(recovery: Recovery, named: Set<Text>) -> Bool
 spec fn is_unsettled(
   reference: Text,
   contents: Text,
-  papers: [Message],
+  history: [Message],
   confirmed: Set<Text>,
 ) -> Bool {
-  not confirmed.has(reference) and not meaning.is_acknowledged(papers, reference, contents)
+  not confirmed.has(reference) and not meaning.is_acknowledged(history, reference, contents)
 }
 
 // The harm that rule 10 guards against: declaring goods again that customs is known to have.
 pub spec fn files_nothing_twice(
   messages: [Message],
-  papers: [Message],
+  history: [Message],
   confirmed: Set<Text>,
 ) -> Bool {
   every written in messages {
     if written.kind is :declaration(reference) and not written.is_duplicate {
-      is_unsettled(reference, written.contents, papers, confirmed)
+      is_unsettled(reference, written.contents, history, confirmed)
     }
   }
 }
 
 // Rule 11. A line is confirmed only if customs has its reference, and that isn't shared. No such
 // line stays missing.
-pub spec fn follows_customs(line: Listing, papers: [Message], confirmed: Set<Text>) -> Bool {
+pub spec fn follows_customs(line: Listing, history: [Message], confirmed: Set<Text>) -> Bool {
   reference = line.reference else return line.standing.status is :missing
   match line.standing.status {
     :confirmed => confirmed.has(reference)
-      and any sent in papers { meaning.is_sole(papers, reference, sent.contents) }
+      and any sent in history { meaning.is_sole(history, reference, sent.contents) }
     :missing => every contents: Text {
-      if meaning.is_sole(papers, reference, contents) {
-        is_unsettled(reference, contents, papers, confirmed)
+      if meaning.is_sole(history, reference, contents) {
+        is_unsettled(reference, contents, history, confirmed)
       }
     }
     :outstanding | :acknowledged => true

@@ -10,10 +10,10 @@ pub proof fn requests_stay_answered(recovery: Recovery, before: Recovery, series
   }
 }
 
-pub proof fn list_stays_true(list: [Listing], before: [Listing], papers: [Message]) {
+pub proof fn list_stays_true(list: [Listing], before: [Listing], history: [Message]) {
   require has_same_lines(list, before)
-  claim if rules.lists_every_declaration(before, papers) {
-    rules.lists_every_declaration(list, papers)
+  claim if rules.lists_every_declaration(before, history) {
+    rules.lists_every_declaration(list, history)
   }
 
   claim if rules.acknowledges_each_reference_once(before) {
