@@ -10,7 +10,7 @@ pub type Highest = Int where 0 <= it <= max_number
 
 pub type Counter {
   // The types that count as housekeeping besides the protocol's own. Every series shares them.
-  pub readonly named_types: Frozen<Set<Text>>,
+  pub readonly routine_types: Frozen<Set<Text>>,
   pub readonly highest: Highest = 0,
   // The highest number that may have been used, since each damaged line may have taken the next.
   pub readonly reach: Highest = 0,
@@ -28,7 +28,7 @@ pub type Counter {
     original.number == number and number <= @highest and original.kind is not :gap_filler(_)
   }
   claim every number, original in @originals {
-    original.kind.is_housekeeping(@named_types) or @business.has(number)
+    original.kind.is_housekeeping(@routine_types) or @business.has(number)
   }
 
 pub type Verdict = new | repeat | refused(Problem)
@@ -39,7 +39,7 @@ pub spec fn Counter.reflects(self, entries: [Entry], side: Side) -> Bool {
     and @reach == meaning.reach(entries, side)
     and every number: Number {
       @originals.get(number) == meaning.original(entries, side, number)
-        and @is_business(number) == meaning.carried_business(entries, side, number, @named_types)
+        and @is_business(number) == meaning.carried_business(entries, side, number, @routine_types)
         and @reused.holds(number) == meaning.is_reused(entries, side, number)
     }
 }
@@ -53,10 +53,10 @@ pub spec fn Verdict.is_right(self, earlier: [Entry], entry: Entry) -> Bool {
   }
 }
 
-pub fn Counter.new(named_types: Frozen<Set<Text>>) -> Counter {
+pub fn Counter.new(routine_types: Frozen<Set<Text>>) -> Counter {
   claim every side: Side { result.reflects([], side) }
 
-  Counter { named_types }
+  Counter { routine_types }
 }
 
 // An old number with no duplicate mark.
@@ -107,7 +107,7 @@ pub fn Counter.count(edit self, message: Message, earlier: ProofOnly<List<Entry>
   }
 
   verdict = @judge(message)
-  if not message.kind.is_housekeeping(@named_types) { _ = @business.put(message.number, ()) }
+  if not message.kind.is_housekeeping(@routine_types) { _ = @business.put(message.number, ()) }
   if verdict is :new {
     @highest = max(@highest, message.last_number())
     @accounted.add(numbers.covered_by(message))
@@ -130,14 +130,14 @@ pub fn Counter.is_business(self, number: Number) -> Bool { @business.has(number)
 
 pub fn Counter.resendable(self, number: Number) -> read Message? {
   original = try @originals.get(number)
-  if original.kind.is_housekeeping(@named_types) { none } else { original }
+  if original.kind.is_housekeeping(@routine_types) { none } else { original }
 }
 
 // A number with no original may have been a declaration, and so may a damaged line.
 pub fn Counter.may_skip(self, number: Number) -> Bool {
   claim result
     == (@originals.get(number) is some(original)
-      and original.kind.is_housekeeping(@named_types)
+      and original.kind.is_housekeeping(@routine_types)
       and not @is_business(number)
       and not @reused.holds(number))
 
@@ -148,7 +148,7 @@ pub fn Counter.may_skip(self, number: Number) -> Bool {
 // itself.
 pub spec fn Counter.can_answer(self, number: Number) -> Bool {
   @originals.get(number) is some(original)
-    and (meaning.is_business(original, @named_types)
+    and (meaning.is_business(original, @routine_types)
       or not (@is_business(number) or @reused.holds(number)))
 }
 

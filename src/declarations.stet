@@ -53,12 +53,13 @@ type Declaration {
   is_acknowledged: Bool = false,
 }
 
-// An acknowledgement gives only a reference, so it can't be matched once two declarations share it.
-type Named = one(contents: Text) | several
+// The declarations that have a reference. An acknowledgement gives only the reference, so it can't
+// be matched once two of them share it.
+type Holders = one(contents: Text) | several
 
 pub type Register {
   by_contents: Map<Text, Declaration> = Map(),
-  by_reference: Map<Text, Named> = Map(),
+  by_reference: Map<Text, Holders> = Map(),
   // The series of each acknowledgement for which no declaration had been recorded.
   unmatched: Map<Text, Int> = Map(),
   pub readonly faults: List<Fault> = [],
@@ -78,11 +79,11 @@ pub type Register {
     }
   }
   claim every contents, declaration in @by_contents {
-    @by_reference.get(declaration.reference) is some(named)
-      and (named is :several or named == :one(contents))
+    @by_reference.get(declaration.reference) is some(holders)
+      and (holders is :several or holders == :one(contents))
   }
-  claim every reference, named in @by_reference {
-    match named {
+  claim every reference, holders in @by_reference {
+    match holders {
       :one(contents) =>
         @by_contents.get(contents) is some(declaration) and declaration.reference == reference
       :several => every contents: Text {

@@ -49,7 +49,7 @@ spec fn has_only_refusals_added(undone: [Undone], before: [Undone]) -> Bool {
 // Adds a new filing or a refusal to `recovery` for each named reference, and notes each filing's
 // number on the list.
 pub fn file_again(
-  named: Set<Text>,
+  to_refile: Set<Text>,
   register: Register,
   series: Series,
   edit list: List<Listing>,
@@ -59,9 +59,9 @@ pub fn file_again(
   proved require if series.watch.hold() is some(hold) { recovery.undone == [:held(hold)] }
 
   // Rule 10.
-  claim rules.files_only_the_named(recovery.messages, list, register.history, named)
+  claim rules.files_only_the_named(recovery.messages, list, register.history, to_refile)
   claim rules.files_each_once(recovery.messages)
-  claim rules.accounts_for_the_named(recovery, named)
+  claim rules.accounts_for_the_named(recovery, to_refile)
 
   // Rule 11: all else stays as it was.
   claim has_same_lines(list, old list)
@@ -72,22 +72,22 @@ pub fn file_again(
   // The hold's own reason stands for every named reference.
   if series.watch.hold() is not none { return }
 
-  unfiled = add_filings(named, register, series, edit list, edit recovery)
-  add_refusals(named, unfiled, edit recovery.undone)
+  unfiled = add_filings(to_refile, register, series, edit list, edit recovery)
+  add_refusals(to_refile, unfiled, edit recovery.undone)
 }
 
 // Returns why each of the rest isn't filed.
 fn add_filings(
-  named: Set<Text>,
+  to_refile: Set<Text>,
   register: Register,
   series: Series,
   edit list: List<Listing>,
   edit recovery: Recovery,
 ) -> Map<Text, Refusal> {
   proved require recovery.is_without_filings(), every line in list { line.refiled_as is none }
-  claim rules.files_only_the_named(recovery.messages, list, register.history, named)
+  claim rules.files_only_the_named(recovery.messages, list, register.history, to_refile)
   claim rules.files_each_once(recovery.messages)
-  claim every reference in named {
+  claim every reference in to_refile {
     result.has(reference) != rules.files(recovery.messages, reference)
   }
 
@@ -104,13 +104,13 @@ fn add_filings(
   }
 
   var unfiled = Map<Text, Refusal>()
-  for reference in named { unfiled[reference] = :no_intact_copy }
+  for reference in to_refile { unfiled[reference] = :no_intact_copy }
   for at, edit line in list {
-    invariant rules.files_only_the_named(recovery.messages, list, register.history, named)
+    invariant rules.files_only_the_named(recovery.messages, list, register.history, to_refile)
     invariant rules.files_each_once(recovery.messages)
     invariant every reference: Text {
       unfiled.has(reference)
-        == (named.has(reference) and not rules.files(recovery.messages, reference))
+        == (to_refile.has(reference) and not rules.files(recovery.messages, reference))
     }
 
     invariant has_same_lines(list, old list)
@@ -138,14 +138,14 @@ fn add_filings(
   unfiled
 }
 
-fn add_refusals(named: Set<Text>, unfiled: Map<Text, Refusal>, edit undone: List<Undone>) {
+fn add_refusals(to_refile: Set<Text>, unfiled: Map<Text, Refusal>, edit undone: List<Undone>) {
   claim has_only_refusals_added(undone, old undone)
-  claim every reference in named {
+  claim every reference in to_refile {
     rules.refuses(undone, reference)
       == (rules.refuses(old undone, reference) or unfiled.has(reference))
   }
 
-  for reference in named {
+  for reference in to_refile {
     if unfiled.get(reference) is some(refusal) { undone.push(:not_refiled(reference, refusal)) }
   }
 }

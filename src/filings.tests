@@ -3,8 +3,8 @@ import ./holds { Hold }
 import ./resolve { Resolution }
 
 // Spaces separate the references.
-fn refiled(shorthand: Str, named: Str, confirmed: Str = "") -> Resolution {
-  resolve.resolve(journal_of(shorthand), set_of(confirmed), set_of(named))
+fn refiled(shorthand: Str, to_refile: Str, confirmed: Str = "") -> Resolution {
+  resolve.resolve(journal_of(shorthand), set_of(confirmed), set_of(to_refile))
 }
 
 fn set_of(references: Str) -> Set<Text> { Set.of(references.words().map(word => copy word)) }

@@ -107,7 +107,7 @@ fn Link.refusal(self, so_far: Resolution, reference: Str) -> Text? {
   none
 }
 
-fn compare(link: Link, confirmed: [Text], named: [Text]) {
+fn compare(link: Link, confirmed: [Text], to_refile: [Text]) {
   plain = resolve.resolve(link.text)
   var expected = copy plain
   for edit row in expected.declarations {
@@ -121,7 +121,7 @@ fn compare(link: Link, confirmed: [Text], named: [Text]) {
 
   is_safe = not plain.recovery.undone.any(undone => undone is :held(_))
   var lines = recovery_lines(plain), reasons = List<(Text, Text)>(), filed = List<Text>()
-  for reference in named {
+  for reference in to_refile {
     if not is_safe or reasons.any(told => told.0 == reference) { continue }
     if link.refusal(expected, reference) is some(reason) {
       reasons.push((reference, reason))
@@ -140,7 +140,7 @@ fn compare(link: Link, confirmed: [Text], named: [Text]) {
     }
   }
 
-  result = resolve.resolve(link.text, Set.of(confirmed), Set.of(named))
+  result = resolve.resolve(link.text, Set.of(confirmed), Set.of(to_refile))
   expect recovery_lines(result) == lines and result.faults == plain.faults
   expect result.declarations.size == expected.declarations.size
   expect expected.declarations.all(row => result.declarations.has(row))
@@ -152,7 +152,7 @@ fn compare(link: Link, confirmed: [Text], named: [Text]) {
   })
 
   // Once the messages are in the journal, they're no fault, and the same command files nothing.
-  later = resolve.resolve(link.text + lines, Set.of(confirmed), Set.of(named))
+  later = resolve.resolve(link.text + lines, Set.of(confirmed), Set.of(to_refile))
   expect later.faults == plain.faults
 
   // That's unless new requests have taken all the numbers that held the filings up.
@@ -166,7 +166,7 @@ fn compare(link: Link, confirmed: [Text], named: [Text]) {
     expect later.recovery.messages.all(
       sent => sent.kind is :declaration(_) and not sent.is_duplicate
     )
-    compare(Link { ..link, text: link.text + lines, sent: number }, confirmed, named)
+    compare(Link { ..link, text: link.text + lines, sent: number }, confirmed, to_refile)
   } else {
     expect later.recovery.messages == []
   }
@@ -186,9 +186,9 @@ test "a filing that was held up is made once a request has taken the unanswered 
   for step in steps { link.play(step) }
   compare(link, [], ["a"])
 
-  first = recovery_lines(resolve.resolve(link.text, named: Set.of(["a"])))
+  first = recovery_lines(resolve.resolve(link.text, to_refile: Set.of(["a"])))
   expect first == journal_of("> 1 dup GAPFILL TO=1, > 2 dup STATUS, > 3 RESEND FROM=2 TO=2")
-  expect recovery_lines(resolve.resolve(link.text + first, named: Set.of(["a"])))
+  expect recovery_lines(resolve.resolve(link.text + first, to_refile: Set.of(["a"])))
     == journal_of("> 4 DECLARATION REF=a GOODS=rosé")
 }
 
@@ -196,12 +196,12 @@ test "both options agree with the model" (
   before: Steps,
   after: Steps,
   confirmed: References,
-  named: References,
+  to_refile: References,
 ) {
   var link = Link {}
   for step in before + [:declares(:b), :declares(:a), :resets] + after {
     link.play(step)
-    compare(link, confirmed.map(one => copy one.name), named.map(one => copy one.name))
+    compare(link, confirmed.map(one => copy one.name), to_refile.map(one => copy one.name))
     compare(link, [], ["d", "c", "b", "a"])
   }
 }
@@ -220,14 +220,14 @@ test "named housekeeping changes no counter and no declaration's status" (
   on_list: References,
 ) {
   confirmed = Set.of(on_list.map(one => copy one.name))
-  named: Set<Text> = Set.of(["a", "b"])
-  named_types: Set<Text> = Set.of(["STATUS", "DECLARATION", "ACK", "RESEND", "LOGON"])
+  to_refile: Set<Text> = Set.of(["a", "b"])
+  routine_types: Set<Text> = Set.of(["STATUS", "DECLARATION", "ACK", "RESEND", "LOGON"])
   var link = Link {}
   for step in before + [:polls, :declares(:a)] + after {
     link.play(step)
     expect_same_counters_and_statuses(
-      resolve.resolve(link.text, confirmed, named, named_types),
-      resolve.resolve(link.text, confirmed, named),
+      resolve.resolve(link.text, confirmed, to_refile, routine_types),
+      resolve.resolve(link.text, confirmed, to_refile),
     )
   }
 }

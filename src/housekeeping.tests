@@ -4,8 +4,8 @@ import ./helpers { journal_of, recovery_lines }
 import ./numbers
 import ./resolve { Resolution }
 
-fn resolved(shorthand: Str, named_types: [Text]) -> Resolution {
-  resolve.resolve(journal_of(shorthand), named_types: Set.of(named_types))
+fn resolved(shorthand: Str, routine_types: [Text]) -> Resolution {
+  resolve.resolve(journal_of(shorthand), routine_types: Set.of(routine_types))
 }
 
 fn problems_of(result: Resolution) -> List<Problem> { result.faults.map(fault => fault.problem) }
@@ -47,7 +47,7 @@ test "a number that can't be skipped holds up a new filing, as a heartbeat's doe
   text = journal_of(
     "> 1 DECLARATION REF=A, > 1 dup GAPFILL TO=1, > ?, > 2 {each("STATUS", "HEARTBEAT")}, < 1 RESEND FROM=2"
   )
-  result = resolve.resolve(text, named: Set.of(["A"]), named_types: Set.of(["STATUS"]))
+  result = resolve.resolve(text, to_refile: Set.of(["A"]), routine_types: Set.of(["STATUS"]))
   expect result.recovery.messages == []
   expect result.recovery.undone
     == [:unanswered(numbers.single(2)), :not_refiled("A", :behind_unanswered)]

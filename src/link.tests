@@ -10,7 +10,7 @@ type World {
   journal: Text = "",
   warehouse_count: Int = 0,
   filed: List<Text> = [],
-  named_types: Set<Text> = Set(),
+  routine_types: Set<Text> = Set(),
   // The gateway's side. `history` has the reference of each message that was an acknowledgement.
   expected: Int = 1,
   history: List<Text?> = [],
@@ -60,7 +60,7 @@ fn World.warehouse_sends(edit self, contents: Str) {
   @transmit(line_of("> {@warehouse_count + 1} {contents}"))
 }
 
-fn World.resolved(self) -> Resolution { resolve.resolve(@journal, named_types: @named_types) }
+fn World.resolved(self) -> Resolution { resolve.resolve(@journal, routine_types: @routine_types) }
 
 // The link may drop again partway through a recovery.
 fn World.recover(edit self, at_most: Int) {
@@ -143,7 +143,7 @@ test "with polls named as housekeeping, every declaration arrives and no stale p
   day: Day,
 ) {
   // A careless clerk names declarations too.
-  var world = World { named_types: Set.of(["STATUS", "DECLARATION"]) }
+  var world = World { routine_types: Set.of(["STATUS", "DECLARATION"]) }
   world.reconnect(is_reset: false)
   world.play(day)
   result = world.settle()

@@ -70,11 +70,11 @@ pub spec fn is_news(earlier: [Entry], entry: Entry) -> Bool {
   refusal(earlier, entry) is none and copied_from(earlier, entry) is none
 }
 
-// It isn't housekeeping, given the types that were named as such. Naming a declaration's is no use.
-pub spec fn is_business(message: Message, named_types: Set<Text>) -> Bool {
+// It isn't housekeeping. A declaration never is, even if its type is one of `routine_types`.
+pub spec fn is_business(message: Message, routine_types: Set<Text>) -> Bool {
   message.kind is :declaration(_)
-    or (message.kind is :acknowledgement(_) and not named_types.has("ACK"))
-    or (message.kind is :other(type_name) and not named_types.has(type_name))
+    or (message.kind is :acknowledgement(_) and not routine_types.has("ACK"))
+    or (message.kind is :other(type_name) and not routine_types.has(type_name))
 }
 
 // The side has sent something other than housekeeping under this number, believed or not.
@@ -82,13 +82,13 @@ pub spec fn carried_business(
   entries: [Entry],
   side: Side,
   number: Int,
-  named_types: Set<Text>,
+  routine_types: Set<Text>,
 ) -> Bool {
   any entry in entries {
     entry.sender == side
       and entry.reading is :intact(message)
       and message.number == number
-      and is_business(message, named_types)
+      and is_business(message, routine_types)
   }
 }
 

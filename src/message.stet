@@ -106,14 +106,14 @@ pub fn Damage.describe(self) -> Text {
   }
 }
 
-// An unknown type may carry business, so it counts as housekeeping only if it's named. By rule 1, a
-// declaration doesn't even then.
-pub fn Kind.is_housekeeping(self, named_types: Set<Text>) -> Bool {
+// An unknown type may carry business, so it counts as housekeeping only if it's in `routine_types`.
+// By rule 1, a declaration doesn't even then.
+pub fn Kind.is_housekeeping(self, routine_types: Set<Text>) -> Bool {
   match self {
     :logon | :reset | :logout | :heartbeat | :request(_, _) | :gap_filler(_) => true
     :declaration(_) => false
-    :acknowledgement(_) => named_types.has("ACK")
-    :other(type_name) => named_types.has(type_name)
+    :acknowledgement(_) => routine_types.has("ACK")
+    :other(type_name) => routine_types.has(type_name)
   }
 }
 

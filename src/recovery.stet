@@ -30,7 +30,7 @@ spec fn skips_only_housekeeping(written: Message, sent: Counter) -> Bool {
   if written.kind is :gap_filler(last) {
     every number in written.number..=last {
       sent.originals.get(number) is some(original)
-        and not meaning.is_business(original, sent.named_types)
+        and not meaning.is_business(original, sent.routine_types)
         and not sent.is_business(number)
         and not sent.reused.holds(number)
     }
@@ -86,7 +86,7 @@ pub fn plan(series: Series) -> Recovery {
 
   claim every entries: List<Entry> {
     if series.reflects(entries) {
-      rules.answers_requests(result, entries, series.sent.named_types)
+      rules.answers_requests(result, entries, series.sent.routine_types)
     }
   }
 

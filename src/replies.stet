@@ -8,7 +8,7 @@ pub type Reply = resend(Message) | skip(Span)
 spec fn is_sound(reply: Reply, sent: Counter) -> Bool {
   match reply {
     :resend(original) => sent.originals.get(original.number) == original
-      and not original.kind.is_housekeeping(sent.named_types)
+      and not original.kind.is_housekeeping(sent.routine_types)
     :skip(run) => every number in run.first..=run.last { sent.may_skip(number) }
   }
 }

@@ -79,7 +79,7 @@ fn link_after(steps: [Step]) -> Link {
 }
 
 // A careless clerk names everything.
-fn Link.resolved(self) -> Resolution { resolve.resolve(@text, named: Set.of(["a", "b"])) }
+fn Link.resolved(self) -> Resolution { resolve.resolve(@text, to_refile: Set.of(["a", "b"])) }
 
 fn acknowledged_in(result: Resolution) -> List<Text> {
   result.declarations.filter(row => row.standing is :acknowledged).filter_map(row => row.reference)
@@ -157,7 +157,7 @@ fn expect_reset_works(take link: Link, proposer: Side) {
   expect_held(link)
 
   link.play(:resets(opposite(proposer)))
-  result = resolve.resolve(link.text, named: Set.of(["stranded"]))
+  result = resolve.resolve(link.text, to_refile: Set.of(["stranded"]))
   expect result.series == series + 1 and result.recovery.undone == []
   expect recovery_lines(result) == journal_of("> 2 DECLARATION REF=stranded")
 }

@@ -20,13 +20,13 @@ pub data Resolution {
   faults: List<Fault>,
 }
 
-// `confirmed` is the references that customs has, and `named` those to file again. `named_types`
-// is the types that count as housekeeping besides the protocol's own.
+// `confirmed` is the references that customs has, and `to_refile` those to file again.
+// `routine_types` is the types that count as housekeeping besides the protocol's own.
 pub fn resolve(
   text: [u8],
   confirmed: Set<Text> = Set(),
-  named: Set<Text> = Set(),
-  named_types: Set<Text> = Set(),
+  to_refile: Set<Text> = Set(),
+  routine_types: Set<Text> = Set(),
 ) -> Resolution {
   // `reset_pairing.split` and `journal.parse` have their own claims.
   spec all = reset_pairing.split(journal.parse(text))
@@ -34,11 +34,11 @@ pub fn resolve(
 
   // Rules 1, 2, 3 and 8.
   claim every written in result.recovery.messages {
-    rules.skips_only_housekeeping(written, in_force, named_types)
+    rules.skips_only_housekeeping(written, in_force, routine_types)
       and rules.reuses_no_number(written, in_force)
   }
 
-  claim rules.answers_requests(result.recovery, in_force, named_types)
+  claim rules.answers_requests(result.recovery, in_force, routine_types)
 
   // Rules 4, 5 and 9, in every series. By rule 12, the counters depend on the journal alone.
   claim every entries in all { reports_refusals(result.faults, entries) }
@@ -56,18 +56,20 @@ pub fn resolve(
   }
 
   // Rules 10 and 11. `filings.file_again` claims that it changes no other message.
-  claim rules.files_only_the_named(result.recovery.messages, result.declarations, history, named)
+  claim rules.files_only_the_named(
+    result.recovery.messages, result.declarations, history, to_refile,
+  )
   claim rules.files_each_once(result.recovery.messages)
   claim rules.files_nothing_twice(result.recovery.messages, history, confirmed)
-  claim rules.accounts_for_the_named(result.recovery, named)
+  claim rules.accounts_for_the_named(result.recovery, to_refile)
   claim every line in result.declarations { rules.follows_customs(line, history, confirmed) }
 
-  shared_types = Frozen.of(named_types)
+  shared_types = Frozen.of(routine_types)
   var current = Series.new(1, [], shared_types), paperwork = List<Paper>()
   var listings = List<Listing>(), faults = List<Fault>()
   for index, entries in take reset_pairing.split(journal.parse(text)) {
     invariant index == 0 or (current.ordinal == index and current.reflects(all[index - 1]))
-    invariant identical(current.sent.named_types, shared_types)
+    invariant identical(current.sent.routine_types, shared_types)
     invariant every done in all[..index] { reports_refusals(faults, done) }
     invariant paperwork == meaning.all_paperwork(all[..index])
     invariant every line in listings { line.reference is none and line.standing.status is :missing }
@@ -90,9 +92,9 @@ pub fn resolve(
   faults.sort_by(fault => fault.line)
 
   var planned = recovery.plan(current)
-  prove rules.answers_requests(planned, in_force, named_types)
+  prove rules.answers_requests(planned, in_force, routine_types)
   spec (listed, without_filings) = (listings, planned)
-  filings.file_again(named, register, current, edit listings, edit planned)
+  filings.file_again(to_refile, register, current, edit listings, edit planned)
   proof filings.requests_stay_answered(planned, without_filings, current)
   proof filings.list_stays_true(listings, listed, history)
   Resolution {
@@ -109,19 +111,19 @@ pub fn resolve(
 fn follow_series(
   ordinal: Int,
   take entries: List<Entry>,
-  named_types: Frozen<Set<Text>>,
+  routine_types: Frozen<Set<Text>>,
   edit paperwork: List<Paper>,
 ) -> Series {
   claim result.ordinal == ordinal and result.reflects(old entries)
-  claim identical(result.sent.named_types, named_types)
+  claim identical(result.sent.routine_types, routine_types)
   claim paperwork == old paperwork + meaning.paperwork(old entries, ordinal)
 
-  var series = Series.new(ordinal, entries, named_types)
+  var series = Series.new(ordinal, entries, routine_types)
   for at, entry in take entries {
     // The series always has what the entries so far mean, which is what the rules rest on.
     invariant series.reflects((old entries)[..at])
     invariant series.watch.is_for(old entries)
-    invariant identical(series.sent.named_types, named_types)
+    invariant identical(series.sent.routine_types, routine_types)
     invariant paperwork == old paperwork + meaning.paperwork((old entries)[..at], ordinal)
 
     verdict = series.follow(entry, proof_only((old entries)[..at]))

@@ -10,13 +10,13 @@ import ./recovery { Recovery, Undone }
 pub spec fn skips_only_housekeeping(
   written: Message,
   entries: [Entry],
-  named_types: Set<Text>,
+  routine_types: Set<Text>,
 ) -> Bool {
   if written.kind is :gap_filler(last) {
     written.is_duplicate and every number in written.number..=last {
       meaning.original(entries, :warehouse, number) is some(original)
-        and not meaning.is_business(original, named_types)
-        and not meaning.carried_business(entries, :warehouse, number, named_types)
+        and not meaning.is_business(original, routine_types)
+        and not meaning.carried_business(entries, :warehouse, number, routine_types)
         and not meaning.is_reused(entries, :warehouse, number)
     }
   }
@@ -26,10 +26,10 @@ pub spec fn skips_only_housekeeping(
 pub proof fn loses_no_declaration(
   written: Message,
   entries: [Entry],
-  named_types: Set<Text>,
+  routine_types: Set<Text>,
   sent: Message,
 ) {
-  require skips_only_housekeeping(written, entries, named_types)
+  require skips_only_housekeeping(written, entries, routine_types)
   require written.kind is :gap_filler(_), sent.kind is :declaration(_)
   require any entry in entries {
     entry.sender is :warehouse and entry.reading == :intact(sent)
@@ -37,7 +37,7 @@ pub proof fn loses_no_declaration(
 
   claim not written.covers(sent.number)
 
-  prove meaning.carried_business(entries, :warehouse, sent.number, named_types)
+  prove meaning.carried_business(entries, :warehouse, sent.number, routine_types)
 }
 
 // Rule 2. Anything but a gap filler is a marked, exact copy, or else a request or a new filing
@@ -55,16 +55,20 @@ pub spec fn reuses_no_number(written: Message, entries: [Entry]) -> Bool {
 }
 
 // The journal has the original, and if that's housekeeping, nothing else may have had its number.
-spec fn can_be_answered(entries: [Entry], number: Int, named_types: Set<Text>) -> Bool {
+spec fn can_be_answered(entries: [Entry], number: Int, routine_types: Set<Text>) -> Bool {
   meaning.original(entries, :warehouse, number) is some(original)
-    and (meaning.is_business(original, named_types)
-      or not (meaning.carried_business(entries, :warehouse, number, named_types)
+    and (meaning.is_business(original, routine_types)
+      or not (meaning.carried_business(entries, :warehouse, number, routine_types)
         or meaning.is_reused(entries, :warehouse, number)))
 }
 
 // Rules 3 and 8. Unless the sides may be counting from 1 again, a wanted number is given up only if
 // it can't be answered, and no other is answered.
-pub spec fn answers_requests(recovery: Recovery, entries: [Entry], named_types: Set<Text>) -> Bool {
+pub spec fn answers_requests(
+  recovery: Recovery,
+  entries: [Entry],
+  routine_types: Set<Text>,
+) -> Bool {
   if meaning.is_resetting(entries, :warehouse) or meaning.is_resetting(entries, :gateway) {
     return recovery.messages == [] and recovery.undone == [:held(:reset_unsettled)]
   }
@@ -76,8 +80,8 @@ pub spec fn answers_requests(recovery: Recovery, entries: [Entry], named_types: 
 
   every number: Number {
     if meaning.is_wanted(entries, number) {
-      recovery.answers(number) == can_be_answered(entries, number, named_types)
-        and recovery.gives_up(number) == not can_be_answered(entries, number, named_types)
+      recovery.answers(number) == can_be_answered(entries, number, routine_types)
+        and recovery.gives_up(number) == not can_be_answered(entries, number, routine_types)
     } else {
       not recovery.answers(number) and not recovery.gives_up(number)
     }
@@ -179,11 +183,11 @@ pub spec fn files_only_the_named(
   messages: [Message],
   list: [Listing],
   history: [Message],
-  named: Set<Text>,
+  to_refile: Set<Text>,
 ) -> Bool {
   (every written in messages {
     if written.kind is :declaration(reference) and not written.is_duplicate {
-      named.has(reference)
+      to_refile.has(reference)
         and meaning.is_sole(history, reference, written.contents)
         and any line in list { announces(line, written) }
     }
@@ -216,8 +220,8 @@ pub spec fn refuses(undone: [Undone], reference: Text) -> Bool {
 }
 
 // Rule 10. Each named reference is either filed or left undone, unless nothing is safe to send.
-pub spec fn accounts_for_the_named(recovery: Recovery, named: Set<Text>) -> Bool {
-  recovery.undone is [:held(_)] or every reference in named {
+pub spec fn accounts_for_the_named(recovery: Recovery, to_refile: Set<Text>) -> Bool {
+  recovery.undone is [:held(_)] or every reference in to_refile {
     files(recovery.messages, reference) != refuses(recovery.undone, reference)
   }
 }

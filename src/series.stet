@@ -47,13 +47,13 @@ pub spec fn Series.reflects(self, entries: [Entry]) -> Bool {
 }
 
 // It's ready to follow these entries, but hasn't followed any yet.
-pub fn Series.new(ordinal: Int, entries: [Entry], named_types: Frozen<Set<Text>>) -> Series {
+pub fn Series.new(ordinal: Int, entries: [Entry], routine_types: Frozen<Set<Text>>) -> Series {
   claim result.ordinal == ordinal and result.reflects([])
 
   Series {
     ordinal,
-    sent: Counter.new(named_types),
-    received: Counter.new(named_types),
+    sent: Counter.new(routine_types),
+    received: Counter.new(routine_types),
     watch: Watch.new(entries),
   }
 }
@@ -62,7 +62,7 @@ pub fn Series.new(ordinal: Int, entries: [Entry], named_types: Frozen<Set<Text>>
 pub fn Series.follow(edit self, entry: Entry, earlier: ProofOnly<List<Entry>>) -> Verdict {
   proved require @reflects(earlier), @watch.is_for(earlier + [entry])
   claim @ordinal == old @ordinal
-  claim identical(@sent.named_types, (old @sent).named_types)
+  claim identical(@sent.routine_types, (old @sent).routine_types)
   claim every entries: List<Entry> { @watch.is_for(entries) == (old @watch).is_for(entries) }
   claim @reflects(earlier + [entry]) and result.is_right(earlier, entry)
 

@@ -51,8 +51,8 @@ fn Line.end(self) -> Int {
 fn Line.covers(self, number: Int) -> Bool { @number <= number <= @end() }
 
 // Rule 1 holds even if DECLARATION is named.
-fn Line.is_business(self, named_types: [Text]) -> Bool {
-  is_named = named_types.has(@contents().cut(' ').0)
+fn Line.is_business(self, routine_types: [Text]) -> Bool {
+  is_named = routine_types.has(@contents().cut(' ').0)
   @body is :declaration(_) or (@body is :notice | :poll | :ack(_) and not is_named)
 }
 
@@ -104,11 +104,11 @@ fn numbering(lines: [Line]) -> Numbering {
   result
 }
 
-fn has_business(lines: [Line], is_sent: Bool, number: Int, named_types: [Text]) -> Bool {
+fn has_business(lines: [Line], is_sent: Bool, number: Int, routine_types: [Text]) -> Bool {
   lines.any(
     line => line.is_sent == is_sent
       and line.number == number
-      and line.is_business(named_types)
+      and line.is_business(routine_types)
       and not line.is_reversed()
   )
 }
@@ -118,15 +118,15 @@ fn model_answer(
   believed: [Line],
   numbers: Numbering,
   number: Int,
-  named_types: [Text],
+  routine_types: [Text],
 ) -> Text {
   if not numbers.wanted.has(number) { return "" }
   first = original(believed, true, number) else return "unanswered"
-  if first.is_business(named_types) {
+  if first.is_business(routine_types) {
     return Line { ..first, is_duplicate: true }.text().trim()[2..]
   }
 
-  is_shared = has_business(lines, true, number, named_types)
+  is_shared = has_business(lines, true, number, routine_types)
   if is_shared or numbers.reused.has(number) { "unanswered" } else { "skipped" }
 }
 
@@ -160,12 +160,12 @@ fn without_old_numbers(lines: [Line], is_sent: Bool) -> List<Line> {
 }
 
 // Each gap filler that's believed is a fault for the first business that it skips.
-fn wrong_skips(lines: [Line], refused: [Int], named_types: [Text]) -> List<Fault> {
+fn wrong_skips(lines: [Line], refused: [Int], routine_types: [Text]) -> List<Fault> {
   var found = List<Fault>()
   for at, line in lines {
     if line.body is not :filler(_) or refused.has(at + 1) { continue }
     for number in line.number..=line.end() {
-      if has_business(lines[..at], line.is_sent, number, named_types) {
+      if has_business(lines[..at], line.is_sent, number, routine_types) {
         found.push(Fault { line: at + 1, problem: :skips_business(number) })
         break
       }
@@ -175,7 +175,7 @@ fn wrong_skips(lines: [Line], refused: [Int], named_types: [Text]) -> List<Fault
   found
 }
 
-fn compare(lines: [Line], named_types: [Text]) {
+fn compare(lines: [Line], routine_types: [Text]) {
   var believed = List<Line>(), refused = List<Int>(), old_lines = List<Line>()
   for at, line in lines {
     if is_old(believed, line) { old_lines.push(line) }
@@ -183,14 +183,14 @@ fn compare(lines: [Line], named_types: [Text]) {
   }
 
   result =
-    resolve.resolve(lines.map(line => line.text()).join(""), named_types: Set.of(named_types))
+    resolve.resolve(lines.map(line => line.text()).join(""), routine_types: Set.of(routine_types))
   expect (result.sent, result.received) == (highest(believed, true), highest(believed, false))
   expect result.faults
       .filter(fault => fault.problem is :old_number(_) | :changed(_) | :reversed)
       .map(fault => fault.line)
     == refused
   expect result.faults.filter(fault => fault.problem is :skips_business(_))
-    == wrong_skips(lines, refused, named_types)
+    == wrong_skips(lines, refused, routine_types)
 
   may_be_afresh = old_lines.any(line => line.is_sent) and old_lines.any(line => not line.is_sent)
   expect result.recovery.undone.has(:held(:counting_afresh)) == may_be_afresh
@@ -202,7 +202,7 @@ fn compare(lines: [Line], named_types: [Text]) {
   for number in 1..numbers_tried {
     if not may_be_afresh {
       expect real_answer(result, number)
-        == model_answer(lines, believed, numbers, number, named_types)
+        == model_answer(lines, believed, numbers, number, routine_types)
     }
 
     has_arrived = believed.any(line => not line.is_sent and line.covers(number))
@@ -224,17 +224,17 @@ fn compare(lines: [Line], named_types: [Text]) {
   }
 }
 
-fn compare_with_requests(lines: [Line], named_types: [Text]) {
-  compare(lines, named_types)
+fn compare_with_requests(lines: [Line], routine_types: [Text]) {
+  compare(lines, routine_types)
 
   // Few random journals end with a request that's believed, so add one for everything.
   asked =
     lines + [Line { is_sent: false, number: 10, is_duplicate: false, body: :request(1, none) }]
-  compare(asked, named_types)
+  compare(asked, routine_types)
 
   // Most long ones have old numbers from both sides, and then nothing is answered.
-  compare(without_old_numbers(asked, is_sent: true), named_types)
-  compare(without_old_numbers(asked, is_sent: false), named_types)
+  compare(without_old_numbers(asked, is_sent: true), routine_types)
+  compare(without_old_numbers(asked, is_sent: false), routine_types)
 }
 
 test "the resolver agrees with the model" (lines: Lines) { compare_with_requests(lines, []) }
@@ -242,7 +242,7 @@ test "the resolver agrees with the model" (lines: Lines) { compare_with_requests
 type TypeName = notice | ack | declaration | heartbeat | resend | gapfill
 
 test "it agrees when types are named as housekeeping" (lines: Lines, others: List<TypeName>) {
-  var named_types = others.map(other => other.name.upper_ascii())
-  named_types.push("STATUS")
-  compare_with_requests(lines, named_types)
+  var routine_types = others.map(other => other.name.upper_ascii())
+  routine_types.push("STATUS")
+  compare_with_requests(lines, routine_types)
 }
