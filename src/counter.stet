@@ -31,7 +31,7 @@ pub type Counter {
     original.kind.is_housekeeping(@routine_types) or @business.has(number)
   }
 
-pub type Verdict = new | repeat | refused(Problem)
+pub type Verdict = new | repeat | disbelieved(Problem)
 
 // The counter has just what these entries say of that side.
 pub spec fn Counter.reflects(self, entries: [Entry], side: Side) -> Bool {
@@ -48,8 +48,9 @@ pub spec fn Counter.reflects(self, entries: [Entry], side: Side) -> Bool {
 pub spec fn Verdict.is_right(self, earlier: [Entry], entry: Entry) -> Bool {
   match self {
     :new => meaning.is_news(earlier, entry)
-    :repeat => meaning.refusal(earlier, entry) is none and not meaning.is_news(earlier, entry)
-    :refused(problem) => meaning.refusal(earlier, entry) == problem
+    :repeat =>
+      meaning.reason_to_disbelieve(earlier, entry) is none and not meaning.is_news(earlier, entry)
+    :disbelieved(problem) => meaning.reason_to_disbelieve(earlier, entry) == problem
   }
 }
 
@@ -66,24 +67,31 @@ pub fn Counter.is_old(self, message: Message) -> Bool {
 
 fn Counter.judge(self, message: Message) -> Verdict {
   if @is_old(message) {
-    return :refused(
+    return :disbelieved(
       if message.kind is :reset { :unagreed_reset } else { :old_number(message.number) }
     )
   }
 
   if message.kind is :gap_filler(_) { return :new }
   original = @originals.get(message.number) else return :new
-  if original.contents == message.contents { :repeat } else { :refused(:changed(message.number)) }
+  if original.contents == message.contents {
+    :repeat
+  } else {
+    :disbelieved(:changed(message.number))
+  }
 }
 
 pub fn Counter.count(edit self, message: Message, earlier: ProofOnly<List<Entry>>) -> Verdict {
-  // An unmarked message is refused exactly when its number is old, and then it isn't recorded.
-  claim if not message.is_duplicate { (result is :refused(_)) == (message.number <= old @highest) }
+  // An unmarked message is disbelieved exactly when its number is old, and then it isn't recorded.
+  claim if not message.is_duplicate {
+    (result is :disbelieved(_)) == (message.number <= old @highest)
+  }
+
   claim if result is not :new {
     @highest == old @highest and identical(@originals, old @originals)
   }
 
-  claim @highest >= old @highest and (result is :refused(_) or @highest >= message.number)
+  claim @highest >= old @highest and (result is :disbelieved(_) or @highest >= message.number)
 
   // An original is recorded as it came, and is never replaced.
   claim if result is :new and message.kind is not :gap_filler(_) {

@@ -49,7 +49,7 @@ pub spec fn copied_from(earlier: [Entry], entry: Entry) -> Message? {
 }
 
 // Why the entry isn't believed, or none if it is.
-pub spec fn refusal(earlier: [Entry], entry: Entry) -> Problem? {
+pub spec fn reason_to_disbelieve(earlier: [Entry], entry: Entry) -> Problem? {
   match entry.reading {
     :unmarked => :unmarked
     :joined_to_comment => :joined_to_comment
@@ -67,7 +67,7 @@ pub spec fn refusal(earlier: [Entry], entry: Entry) -> Problem? {
 
 // It's believed, and doesn't just repeat an earlier message.
 pub spec fn is_news(earlier: [Entry], entry: Entry) -> Bool {
-  refusal(earlier, entry) is none and copied_from(earlier, entry) is none
+  reason_to_disbelieve(earlier, entry) is none and copied_from(earlier, entry) is none
 }
 
 // It isn't housekeeping. A declaration never is, even if its type is one of `routine_types`.
@@ -123,7 +123,7 @@ pub spec fn is_reused(entries: [Entry], side: Side, number: Int) -> Bool {
 pub spec fn is_wanted(entries: [Entry], number: Int) -> Bool {
   entry = entries.last() else return false
   earlier = entries[..entries.size - 1]
-  if entry.reading is :intact(message) and refusal(earlier, entry) is none {
+  if entry.reading is :intact(message) and reason_to_disbelieve(earlier, entry) is none {
     if entry.sender is :warehouse and message.covers(number) { return false }
     if entry.sender is :gateway
         and message.kind is :request(first, last)

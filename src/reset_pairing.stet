@@ -13,14 +13,14 @@ part proofs/reset_pairing
 type Proposal {
   proposer: Side,
   is_intact: Bool,
-  at: Int,              // its position in its series
-  position: Int,        // its position in the journal
+  series_index: Int,    // among the entries of its series
+  journal_index: Int,   // among all the entries
   reached: Number = 1,  // the proposer's new count so far
 }
 
 type Response = agrees | spoils | drops | waits
 
-// `first_declared` has the position in the journal of each reference's first declaration.
+// `first_declared` has the index in the journal of each reference's first declaration.
 fn Proposal.response(self, entry: Entry, first_declared: Map<Text, Int>) -> Response {
   if entry.sender != @proposer and shows_reset(entry) {
     return if @is_intact and entry.is_reset() { :agrees } else { :spoils }
@@ -34,7 +34,7 @@ fn Proposal.response(self, entry: Entry, first_declared: Map<Text, Int>) -> Resp
     :drops
   } else if message.kind is :acknowledgement(reference)
       and first_declared.get(reference) is some(declared)
-      and declared > @position {
+      and declared > @journal_index {
     // The gateway has read past the proposal, so any answer to it would have come by now.
     :drops
   } else {
@@ -57,10 +57,10 @@ spec fn sent_by(entries: [Entry], side: Side) -> [Entry] {
 }
 
 // How far the sender of the proposal that begins `exchange` has counted since.
-spec fn new_count(exchange: [Entry]) -> Int {
+spec fn counted_since_proposal(exchange: [Entry]) -> Int {
   if exchange.size <= 1 { return 1 }
   last = exchange[exchange.size - 1]
-  before = new_count(exchange[..exchange.size - 1])
+  before = counted_since_proposal(exchange[..exchange.size - 1])
   if last.sender != exchange[0].sender { return before }
   :intact(message) = last.reading else return min(before + 1, max_number)
   if message.kind is :gap_filler(to) { to } else { message.number }
@@ -77,7 +77,7 @@ spec fn is_open(exchange: [Entry]) -> Bool {
       if last.sender == exchange[0].sender {
         not message.is_duplicate
           and message.kind != :logon
-          and message.number == new_count(exchange[..exchange.size - 1]) + 1
+          and message.number == counted_since_proposal(exchange[..exchange.size - 1]) + 1
       } else {
         message.is_duplicate or message.kind is not :logon | :logout | :reset
       }
@@ -120,17 +120,17 @@ pub spec fn begins_with_agreed_reset(series: [Entry], entries: [Entry]) -> Bool 
 
 // Moves what the proposer has sent since its proposal out of the old series, and returns it.
 fn Proposal.take_early(self, edit series: List<Entry>) -> List<Entry> {
-  proved require 0 <= @at <= series.size
-  claim result == sent_by((old series)[@at..], @proposer)
+  proved require 0 <= @series_index <= series.size
+  claim result == sent_by((old series)[@series_index..], @proposer)
   claim if is_in_order(old series) { is_in_order(series) and is_in_order(result) }
-  claim (old series)[..@at].is_prefix_of(series)
+  claim (old series)[..@series_index].is_prefix_of(series)
   claim every side: Side {
     sent_by(series, side) + sent_by(result, side) == sent_by(old series, side)
   } by {
-    sides_separate((old series)[@at..], @proposer, side)
+    sides_separate((old series)[@series_index..], @proposer, side)
   }
 
-  since = series.split_off(@at)
+  since = series.split_off(@series_index)
   series.append(since.filter(crossing => crossing.sender != @proposer))
   since.filter(early => early.sender == @proposer)
 }
@@ -161,13 +161,15 @@ pub fn split(take entries: List<Entry>) -> List<List<Entry>> {
     }
 
     invariant if open is some(proposal) {
-      0 <= proposal.at < current.size
-        and 0 <= proposal.position == at - (current.size - proposal.at)
-        and current[proposal.at..] == all[proposal.position..at]
-        and (not proposal.is_intact or is_open(current[proposal.at..]))
-        and proposal.proposer == current[proposal.at].sender
-        and proposal.reached == new_count(current[proposal.at..])
-        and every since in proposal.position..at { not overtakes(all, proposal.position, since) }
+      0 <= proposal.series_index < current.size
+        and 0 <= proposal.journal_index == at - (current.size - proposal.series_index)
+        and current[proposal.series_index..] == all[proposal.journal_index..at]
+        and (not proposal.is_intact or is_open(current[proposal.series_index..]))
+        and proposal.proposer == current[proposal.series_index].sender
+        and proposal.reached == counted_since_proposal(current[proposal.series_index..])
+        and every since in proposal.journal_index..at {
+          not overtakes(all, proposal.journal_index, since)
+        }
     }
 
     invariant every reference, declared in first_declared {
@@ -185,10 +187,10 @@ pub fn split(take entries: List<Entry>) -> List<List<Entry>> {
     invariant every kept in current { all[..at].has(kept) }
     invariant every done in 1..closed.size { begins_with_agreed_reset(closed[done], all) }
     invariant if closed.size > 0 {
-      begins_with_agreed_reset(current[..open?.at else current.size], all)
+      begins_with_agreed_reset(current[..open?.series_index else current.size], all)
     }
 
-    spec settled = current[..open?.at else current.size]
+    spec before_proposal = current[..open?.series_index else current.size]
     if entry.reading is :intact(message) and message.kind is :declaration(reference) {
       _ = first_declared.get_or_insert(reference, at)
     }
@@ -198,10 +200,10 @@ pub fn split(take entries: List<Entry>) -> List<List<Entry>> {
       match proposal.response(entry, first_declared) {
         :agrees => {
           early = proposal.take_early(edit current)
-          proof stays_agreed(settled, current, all)
+          proof stays_agreed(before_proposal, current, all)
           if not current.is_empty() { closed.push(current) }
           current = early + [entry]
-          prove begins_at(current, all, proposal.position, at)
+          prove begins_at(current, all, proposal.journal_index, at)
           prove begins_with_agreed_reset(current, all)
           open = none
           continue
@@ -219,16 +221,16 @@ pub fn split(take entries: List<Entry>) -> List<List<Entry>> {
       open = Proposal {
         proposer: entry.sender,
         is_intact: entry.is_reset(),
-        at: current.size,
-        position: at,
+        series_index: current.size,
+        journal_index: at,
       }
     }
 
     current.push(entry)
-    proof stays_agreed(settled, current[..open?.at else current.size], all)
+    proof stays_agreed(before_proposal, current[..open?.series_index else current.size], all)
   }
 
-  proof stays_agreed(current[..open?.at else current.size], current, all)
+  proof stays_agreed(current[..open?.series_index else current.size], current, all)
   closed.push(current)
   closed
 }

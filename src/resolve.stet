@@ -8,7 +8,7 @@ import ./numbers { Span }
 import ./recovery { Recovery }
 import ./reset_pairing
 import ./rules
-import ./series { Series, reports_refusals }
+import ./series { Series, reports_disbelieved }
 
 pub data Resolution {
   series: Int,       // the series in force, counting from 1
@@ -41,7 +41,7 @@ pub fn resolve(
   claim rules.answers_requests(result.recovery, in_force, routine_types)
 
   // Rules 4, 5 and 9, in every series. By rule 12, the counters depend on the journal alone.
-  claim every entries in all { reports_refusals(result.faults, entries) }
+  claim every entries in all { reports_disbelieved(result.faults, entries) }
   claim result.series == all.size
     and result.sent == meaning.highest(in_force, :warehouse)
     and result.received == meaning.highest(in_force, :gateway)
@@ -70,7 +70,7 @@ pub fn resolve(
   for index, entries in take reset_pairing.split(journal.parse(text)) {
     invariant index == 0 or (current.ordinal == index and current.reflects(all[index - 1]))
     invariant identical(current.sent.routine_types, shared_types)
-    invariant every done in all[..index] { reports_refusals(faults, done) }
+    invariant every done in all[..index] { reports_disbelieved(faults, done) }
     invariant paperwork == meaning.all_paperwork(all[..index])
     invariant every line in listings { line.reference is none and line.standing.status is :missing }
     invariant every line in listings { line.refiled_as is none }

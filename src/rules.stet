@@ -127,7 +127,7 @@ pub spec fn invents_no_acknowledgement(list: [Listing], history: [Message]) -> B
   }
 }
 
-spec fn is_acknowledged(line: Listing) -> Bool {
+spec fn says_acknowledged(line: Listing) -> Bool {
   is_recorded(line) and line.standing.status is :acknowledged
 }
 
@@ -135,7 +135,7 @@ spec fn is_acknowledged(line: Listing) -> Bool {
 pub spec fn acknowledges_each_reference_once(list: [Listing]) -> Bool {
   every later in 0..list.size {
     every earlier in 0..later {
-      if is_acknowledged(list[earlier]) and is_acknowledged(list[later]) {
+      if says_acknowledged(list[earlier]) and says_acknowledged(list[later]) {
         list[earlier].reference != list[later].reference
       }
     }
@@ -227,7 +227,7 @@ pub spec fn accounts_for_the_named(recovery: Recovery, to_refile: Set<Text>) -> 
 }
 
 // Nobody has said that customs has this declaration.
-spec fn is_unsettled(
+spec fn customs_may_lack(
   reference: Text,
   contents: Text,
   history: [Message],
@@ -244,7 +244,7 @@ pub spec fn files_nothing_twice(
 ) -> Bool {
   every written in messages {
     if written.kind is :declaration(reference) and not written.is_duplicate {
-      is_unsettled(reference, written.contents, history, confirmed)
+      customs_may_lack(reference, written.contents, history, confirmed)
     }
   }
 }
@@ -258,7 +258,7 @@ pub spec fn follows_customs(line: Listing, history: [Message], confirmed: Set<Te
       and any sent in history { meaning.is_sole(history, reference, sent.contents) }
     :missing => every contents: Text {
       if meaning.is_sole(history, reference, contents) {
-        is_unsettled(reference, contents, history, confirmed)
+        customs_may_lack(reference, contents, history, confirmed)
       }
     }
     :outstanding | :acknowledged => true

@@ -27,9 +27,9 @@ pub type Series {
 }
 
 // Each entry that isn't believed has a fault on its line, which says why.
-pub spec fn reports_refusals(faults: [Fault], entries: [Entry]) -> Bool {
+pub spec fn reports_disbelieved(faults: [Fault], entries: [Entry]) -> Bool {
   every at, entry in entries {
-    if meaning.refusal(entries[..at], entry) is some(problem) {
+    if meaning.reason_to_disbelieve(entries[..at], entry) is some(problem) {
       faults.has(Fault { line: entry.line, problem })
     }
   }
@@ -43,7 +43,7 @@ pub spec fn Series.reflects(self, entries: [Entry]) -> Bool {
     and (every number: Number { @wanted.holds(number) == meaning.is_wanted(entries, number) })
     and @watch.reflects(entries)
     and (@is_count_in_doubt or not meaning.ends_in_damage(entries))
-    and reports_refusals(@faults, entries)
+    and reports_disbelieved(@faults, entries)
 }
 
 // It's ready to follow these entries, but hasn't followed any yet.
@@ -97,14 +97,14 @@ fn Series.follow_damage(edit self, entry: Entry, problem: Problem) -> Verdict {
     :gateway => @received.count_damage()
   }
 
-  @refuse(entry.line, problem)
+  @disbelieve(entry.line, problem)
 }
 
 // Whoever's line it seems to be, it may have held the answer to a request.
-fn Series.refuse(edit self, line: Int, problem: Problem) -> Verdict {
+fn Series.disbelieve(edit self, line: Int, problem: Problem) -> Verdict {
   @report(line, problem)
   @forget_requests()
-  :refused(problem)
+  :disbelieved(problem)
 }
 
 fn Series.follow_message(
@@ -117,14 +117,14 @@ fn Series.follow_message(
   // An old number with no duplicate mark is a fault on its line, and asks for and answers nothing.
   spec highest = if sender is :warehouse { (old @sent).highest } else { (old @received).highest }
   claim if not message.is_duplicate and message.number <= highest {
-    result is :refused(problem)
+    result is :disbelieved(problem)
       and @faults == old @faults + [Fault { line, problem }]
       and identical(@wanted, old @wanted)
   }
 
   edit counter = if sender is :warehouse { @sent } else { @received }
   verdict = counter.count(message, earlier)
-  if verdict is :refused(problem) { return @refuse(line, problem) }
+  if verdict is :disbelieved(problem) { return @disbelieve(line, problem) }
 
   span = numbers.covered_by(message)
   if message.kind is :gap_filler(_) and counter.first_business_in(span) is some(number) {
