@@ -82,32 +82,7 @@ fn Counter.judge(self, message: Message) -> Verdict {
 }
 
 pub fn Counter.count(edit self, message: Message, earlier: ProofOnly<List<Entry>>) -> Verdict {
-  // An unmarked message is disbelieved exactly when its number is old, and then it isn't recorded.
-  claim if not message.is_duplicate {
-    (result is :disbelieved(_)) == (message.number <= old @highest)
-  }
-
-  claim if result is not :new {
-    @highest == old @highest and identical(@originals, old @originals)
-  }
-
-  claim @highest >= old @highest and (result is :disbelieved(_) or @highest >= message.number)
-
-  // An original is recorded as it came, and is never replaced.
-  claim if result is :new and message.kind is not :gap_filler(_) {
-    @originals.get(message.number) == message
-  }
-
-  claim every number, original in old @originals { @originals.get(number) == original }
-  claim every number, original in @originals { (old @originals).has(number) or original == message }
-
-  // Once a declaration has used a number, even wrongly, that number can never be skipped.
-  claim if message.kind is :declaration(_) { @is_business(message.number) }
-  claim every number: Number {
-    if (old self).is_business(number) { @is_business(number) }
-  }
-
-  // It goes on reflecting the journal, whatever came before.
+  // It goes on reflecting the journal, and its verdict is the one that the rules give.
   claim every entry: Entry {
     if entry.reading == :intact(message) and (old self).reflects(earlier, entry.sender) {
       @reflects(earlier + [entry], entry.sender) and result.is_right(earlier, entry)

@@ -61,10 +61,17 @@ pub fn Series.new(ordinal: Int, entries: [Entry], routine_types: Frozen<Set<Text
 // `earlier` is the entries that it has followed so far.
 pub fn Series.follow(edit self, entry: Entry, earlier: ProofOnly<List<Entry>>) -> Verdict {
   proved require @reflects(earlier), @watch.is_for(earlier + [entry])
+  claim @reflects(earlier + [entry]) and result.is_right(earlier, entry)
+
+  // `reflects` says that the entry has this fault, but not that it's the only one added.
+  claim if result is :disbelieved(problem) {
+    @faults == old @faults + [Fault { line: entry.line, problem }]
+  }
+
+  // Nor does it cover what a series is made with, which `resolve` needs to stay the same.
   claim @ordinal == old @ordinal
   claim identical(@sent.routine_types, (old @sent).routine_types)
   claim every entries: List<Entry> { @watch.is_for(entries) == (old @watch).is_for(entries) }
-  claim @reflects(earlier + [entry]) and result.is_right(earlier, entry)
 
   @watch.follow(entry, @sent, @received, earlier)
   verdict = match entry.reading {
@@ -114,14 +121,6 @@ fn Series.follow_message(
   message: Message,
   earlier: ProofOnly<List<Entry>>,
 ) -> Verdict {
-  // An old number with no duplicate mark is a fault on its line, and asks for and answers nothing.
-  spec highest = if sender is :warehouse { (old @sent).highest } else { (old @received).highest }
-  claim if not message.is_duplicate and message.number <= highest {
-    result is :disbelieved(problem)
-      and @faults == old @faults + [Fault { line, problem }]
-      and identical(@wanted, old @wanted)
-  }
-
   edit counter = if sender is :warehouse { @sent } else { @received }
   verdict = counter.count(message, earlier)
   if verdict is :disbelieved(problem) { return @disbelieve(line, problem) }
