@@ -42,13 +42,14 @@ table next_stage(stage: Stage, sign: Sign) -> Stage {
   :resetting(reached)    | :hidden_logon            => :resetting(reached)
   :resetting(reached)    | :old_number(last, false) => :resetting(max(reached, last))
   :resetting(_)          | :old_number(_, true)     => :caught_up
-  :resetting(reached)    | :fresh_number(number)    => if number <= reached + 1 {
-    :caught_up
-  } else {
-    :on_old_count
-  }
+  :resetting(reached)    | :fresh_number(number)    => after_fresh_number(reached, number)
 
   :caught_up             | _                        => :caught_up
+}
+
+// It's a return to the old count, unless the new one could have reached it.
+fn after_fresh_number(reached: Highest, number: Number) -> Stage {
+  if number <= reached + 1 { :caught_up } else { :on_old_count }
 }
 
 fn Stage.is_unsettled(self) -> Bool { self is :resetting(_) | :caught_up }
